@@ -1,0 +1,103 @@
+// Design files. Each line is one of these, and blank lines and lines that start with # are skipped:
+//
+//     thread COLOR   the stitches that follow are sewn in this color
+//     X Y            a stitch, in tenths of a millimeter from the center of the hoop
+//     end            the last line, which shows that the file is complete
+import codec
+import json { Json }
+import sha256
+
+// A name that the operator can type as one word, and that's safe to print.
+pub type Word = Text where is_word(it)
+
+pub data Stitch { x: i16, y: i16 }
+
+// The thread is changed once `at` stitches have been sewn.
+pub data ThreadChange is Json { at: Size, color: Word }
+
+// All that scheduling needs to know about a design. The digest is the SHA-256 of its file. The
+// first thread counts as a change, so that a job waits for the operator before its first stitch.
+pub data Outline is Json { digest: Word, size: Size, changes: List<ThreadChange> }
+  where size > 0, changes.size > 0 and changes[0].at == 0
+
+pub type Design { pub readonly outline: Outline, pub readonly stitches: List<Stitch> }
+  claim @stitches.size == @outline.size
+
+pub table Problem | message: Str {
+  not_text        | "it isn't UTF-8 text"
+  unknown_line    | "expected `thread COLOR`, `X Y` or `end`"
+  out_of_range    | "a coordinate has to be from -32768 to 32767"
+  no_thread       | "a `thread` line has to come before the first stitch"
+  no_stitches     | "expected a stitch"
+  after_end       | "nothing may follow `end`"
+  no_end          | "there's no `end` line, so the file may be incomplete"
+}
+
+pub data InvalidDesign { line_number: Int, problem: Problem }
+
+type Line = thread(Word) | stitch(Stitch) | end
+
+pub fn is_word(text: Str) -> Bool {
+  not text.is_empty() and text.chars.all(c => not c.is_space() and not c.is_unsafe_to_print())
+}
+
+fn parse_coordinate(word: Str) -> i16 {
+  number = word.to_int() else fail Problem.unknown_line
+  i16.of(number) else fail Problem.out_of_range
+}
+
+// Returns none for a blank line or a comment.
+fn parse_line(bytes: [u8]) -> Line? {
+  text = bytes.utf8() else fail Problem.not_text
+  if text.is_blank() or text.trim().starts_with("#") { return none }
+  match text.words().list() {
+    ["end"] => :end
+    ["thread", color] => :thread(Word.of(color) else fail Problem.unknown_line)
+    [x, y] => :stitch(Stitch { x: parse_coordinate(x), y: parse_coordinate(y) })
+    else => fail Problem.unknown_line
+  }
+}
+
+type Reader {
+  stitches: List<Stitch> = [],
+  changes: List<ThreadChange> = [],
+  has_ended: Bool = false,
+}
+
+fn Reader.add(edit self, line: Line) {
+  if @has_ended { fail Problem.after_end }
+
+  // Two changes at one stitch would leave it unclear which thread to ask for.
+  is_thread_unused = @changes.last()?.at == @stitches.size
+  match line {
+    :thread(color) => {
+      if is_thread_unused { fail Problem.no_stitches }
+      @changes.push(ThreadChange { at: @stitches.size, color })
+    }
+    :stitch(stitch) => {
+      if @changes.is_empty() { fail Problem.no_thread }
+      @stitches.push(stitch)
+    }
+    :end => {
+      if is_thread_unused or @stitches.is_empty() { fail Problem.no_stitches }
+      @has_ended = true
+    }
+  }
+}
+
+pub fn parse(file: [u8]) -> Design {
+  var reader = Reader {}, line_number = 0
+  for bytes in file.trim_end().split('\n') {
+    line_number += 1
+    {
+      if parse_line(bytes) is some(line) { reader.add(line) }
+    } catch problem {
+      fail InvalidDesign { line_number, problem }
+    }
+  }
+
+  if not reader.has_ended { fail InvalidDesign { line_number, problem: :no_end } }
+  Reader { stitches, changes, .. } = take reader
+  digest = codec.hex(sha256.sha256(file))
+  Design { outline: Outline { digest, size: stitches.size, changes }, stitches }
+}

@@ -1,0 +1,38 @@
+const rose = "# A rose\nthread red\n0 0\n-32768 32767\n\nthread green\r\n  5   -5\nend\n"
+
+test "a design has its stitches and thread changes in order" {
+  design = parse(rose)
+  expect design.stitches
+    == [Stitch { x: 0, y: 0 }, Stitch { x: -32768, y: 32767 }, Stitch { x: 5, y: -5 }]
+  expect design.outline.changes
+    == [ThreadChange { at: 0, color: "red" }, ThreadChange { at: 2, color: "green" }]
+}
+
+test "the digest is what sha256sum prints for the file" {
+  expect parse("thread red\n0 0\nend\n").outline.digest
+    == "fb784bdcea395ad4a4f5c037fb5c77d4b12eb069b4869d5c76ac1b77fb2d472c"
+}
+
+test "a file that's cut short anywhere is refused" {
+  size = each(0..rose.size - 1)
+  expect parse(rose[..size]) fails InvalidDesign { .. }
+}
+
+fn mistake_in(file: [u8]) -> (Int, Problem)? {
+  _ = parse(file) catch e { return (e.line_number, e.problem) }
+  none
+}
+
+test mistake_in {
+  ""                                  => (1, :no_end)
+  "end"                               => (1, :no_stitches)
+  "0 0\nend"                          => (1, :no_thread)
+  "thread red\nthread blue\n0 0\nend" => (2, :no_stitches)
+  "thread red\n0 0\nthread blue\nend" => (4, :no_stitches)
+  "thread red\n0 32768\nend"          => (2, :out_of_range)
+  "thread red\n0 1.5\nend"            => (2, :unknown_line)
+  "thread dark red\n0 0\nend"         => (1, :unknown_line)
+  "thread r\u{1b}d\n0 0\nend"         => (1, :unknown_line)
+  "thread red\n0 0\nend\n1 1"         => (4, :after_end)
+  [0xff]                              => (1, :not_text)
+}
