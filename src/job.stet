@@ -1,0 +1,197 @@
+// One job on one machine: what it may be sent next, and when it has to wait for the operator.
+import json { Json }
+import ./design { Outline, Word }
+import ./protocol { Batch, Checkpoint, JobId, Report, Request }
+
+pub type BatchSize = Int where it >= 1
+
+// A design that the operator has queued. `name` is the file that it came from.
+pub data Order is Json { id: JobId, name: Text, outline: Outline }
+
+// Why a job is held for the operator.
+pub type Hold = other_machine(Word) | no_design | other_design | other_stitch(Size) | batch_refused
+
+// A job is `rechecking` from when the operator releases it until its machine next reports.
+type Stage = active | held(Hold) | rechecking
+
+pub type Status = loading | needs_thread(Word) | sewing | held(Hold) | rechecking | finished
+
+pub type Job {
+  pub readonly order: Order,
+  pub readonly machine: Word,
+  pub readonly stage: Stage = :active,
+  // Whether the machine has ever acknowledged having this job's design.
+  pub readonly is_loaded: Bool = false,
+  // The last checkpoint that the machine acknowledged.
+  pub readonly sewn: Size = 0,
+  // Where the outstanding batch ends, or `sewn` if there is none.
+  pub readonly sent: Size = 0,
+  // The stitch at which the operator confirmed the thread that's in use, if they have.
+  pub readonly confirmed_at: Size? = none,
+}
+  claim @sewn <= @sent <= @order.outline.size
+  // An outstanding batch doesn't cross a thread change.
+  claim every change in @order.outline.changes { not (@sewn < change.at < @sent) }
+  // A confirmation doesn't outlast its thread.
+  claim if @confirmed_at is some(at) {
+    at <= @sewn and every change in @order.outline.changes { not (at < change.at <= @sewn) }
+  }
+  claim every method { @order == old @order and @machine == old @machine }
+  // Only a machine's report moves the checkpoint.
+  claim every method except [hear] { @sewn == old @sewn }
+  // Only the operator confirms a thread or ends a hold.
+  claim every method except [confirm_thread] {
+    @confirmed_at is none or @confirmed_at == old @confirmed_at
+  }
+  claim every method except [release] {
+    if old @stage is :held(_) { @stage == old @stage }
+  }
+
+pub Job is Json
+
+pub fn Job.new(order: Order, machine: Word) -> Job { Job { order, machine } }
+
+pub fn Job.status(self) -> Status {
+  match @stage {
+    :held(reason) => :held(reason)
+    :rechecking => :rechecking
+    :active if not @is_loaded => :loading
+    :active if @sewn == @order.outline.size => :finished
+    :active if @confirmed_at is none => :needs_thread(color_at(@order.outline, @sewn))
+    :active => :sewing
+  }
+}
+
+fn color_at(outline: Outline, stitch: Size) -> Word {
+  change = outline.changes.last_where(change => change.at <= stitch)
+    else panic("the first change is at stitch 0")
+  change.color
+}
+
+// Returns where a batch that starts at `from` has to end.
+fn batch_end(outline: Outline, from: Size, batch_size: BatchSize) -> Size {
+  require from < outline.size
+  claim from < result <= outline.size and result - from <= batch_size
+  claim every change in outline.changes { not (from < change.at < result) }
+
+  var end = from + min(batch_size, outline.size - from)
+  for change in outline.changes {
+    if from < change.at < end { end = change.at }
+  }
+
+  end
+}
+
+fn Job.checkpoint(self) -> Checkpoint {
+  Checkpoint { job: @order.id, digest: @order.outline.digest, sewn: @sewn }
+}
+
+// Returns the checkpoint that the report acknowledges, or fails with the way that it disagrees.
+fn Job.acknowledged_by(self, report: Report, asked: Request) -> Size fails Hold {
+  if report.machine != @machine { fail Hold.other_machine(report.machine) }
+  at = report.checkpoint else fail Hold.no_design
+  if at.job != @order.id or at.digest != @order.outline.digest { fail Hold.other_design }
+
+  // The answer to the outstanding batch may have been lost, or the batch may never have arrived.
+  if at.sewn != @sent and at.sewn != @sewn { fail Hold.other_stitch(at.sewn) }
+  if asked is :sew(_) and at.sewn != @sent { fail Hold.batch_refused }
+  at.sewn
+}
+
+// Until it has been asked to load this job, a machine is free to hold nothing, or an earlier one.
+fn Job.is_yet_to_load(self, report: Report, asked: Request) -> Bool {
+  was_asked = asked is :load(job, _) and job == @order.id
+  has_job = report.checkpoint?.job == @order.id
+  not @is_loaded and report.machine == @machine and not was_asked and not has_job
+}
+
+// Takes the machine's answer to `asked`, and returns what to send it next, if anything. This is the
+// only source of batches, so each one directly follows a report that agreed.
+pub fn Job.hear(edit self, report: Report, asked: Request, batch_size: BatchSize) -> Request? {
+  // A batch starts just where this machine says that it is, in exactly this job's design.
+  claim if result is some(:sew(batch)) {
+    report.machine == @machine
+      and report.checkpoint == batch.start
+      and batch.start.job == @order.id
+      and batch.start.digest == @order.outline.digest
+      and batch.start.sewn == @sewn
+      and batch.to == @sent
+      and @sewn < @sent
+  }
+
+  // No stitch is skipped or sewn twice: the checkpoint stays, or moves over the outstanding batch.
+  claim @sewn == old @sewn or (@sewn == old @sent and report.checkpoint?.sewn == @sewn)
+
+  // No stitch is sent in the wrong thread.
+  claim if result is some(:sew(batch)) {
+    old @confirmed_at is some(at)
+      and at <= batch.start.sewn
+      and every change in @order.outline.changes { not (at < change.at < batch.to) }
+  }
+
+  // Once the design is loaded, any other report holds the job, and it's never loaded over.
+  claim if old @is_loaded
+      and not (report.machine == @machine
+        and report.checkpoint is some(at)
+        and at.job == @order.id
+        and at.digest == @order.outline.digest
+        and (at.sewn == old @sewn or at.sewn == old @sent)) {
+    @stage is :held(_) and @sewn == old @sewn
+  }
+
+  claim if old @is_loaded { @is_loaded and result is not some(:load(_, _)) }
+  claim if @stage is :held(_) { result is none }
+
+  // A job only waits if it needs the operator or is finished.
+  claim if result is none { @status() is :needs_thread(_) | :held(_) | :finished }
+
+  if @stage is :held(_) { return none }
+  @stage = :active
+  if @is_yet_to_load(report, asked) { return :load(@order.id, @order.outline.digest) }
+  sewn = @acknowledged_by(report, asked) catch reason {
+    @hold(reason)
+    return none
+  }
+
+  if sewn != @sewn and @order.outline.changes.any(change => change.at == sewn) {
+    @confirmed_at = none
+  }
+
+  (@is_loaded, @sewn, @sent) = (true, sewn, sewn)
+  if @status() is not :sewing { return none }
+  @sent = batch_end(@order.outline, @sewn, batch_size)
+  :sew(Batch { start: @checkpoint(), to: @sent })
+}
+
+// Returns false unless the job is waiting for this color.
+pub fn Job.confirm_thread(edit self, color: Str) -> Bool {
+  claim result == ((old self).status() is :needs_thread(needed) and needed == color)
+  claim if result { @status() is :sewing } else { self == old self }
+
+  :needs_thread(needed) = @status() else return false
+  if needed != color { return false }
+  @confirmed_at = @sewn
+  true
+}
+
+// A job that's already held keeps its first reason.
+pub fn Job.hold(edit self, reason: Hold) {
+  claim @stage is :held(_)
+
+  if @stage is :held(_) { return }
+  @stage = :held(reason)
+
+  // The operator may rethread the machine while they sort it out.
+  @confirmed_at = none
+
+  // Unless we just haven't heard from the right machine, the outstanding batch wasn't sewn as it
+  // was sent. Accepting its end later could skip stitches.
+  if reason is not :other_machine(_) { @sent = @sewn }
+}
+
+// Has the machine's next report checked again. Returns false if the job isn't held.
+pub fn Job.release(edit self) -> Bool {
+  if @stage is not :held(_) { return false }
+  @stage = :rechecking
+  true
+}

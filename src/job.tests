@@ -1,0 +1,103 @@
+import ./design { ThreadChange }
+
+fn at(sewn: Size, machine: Word = "left", job: JobId = 7, digest: Word = "abc") -> Report {
+  Report { machine, checkpoint: Checkpoint { job, digest, sewn } }
+}
+
+fn idle() -> Report { Report { machine: "left", checkpoint: none } }
+
+fn sew(from: Size, to: Size) -> Request {
+  :sew(Batch { start: Checkpoint { job: 7, digest: "abc", sewn: from }, to })
+}
+
+// Five red stitches, and then two green ones.
+fn new_job() -> Job {
+  changes: List<ThreadChange> = [
+    ThreadChange { at: 0, color: "red" },
+    ThreadChange { at: 5, color: "green" },
+  ]
+  outline = Outline { digest: "abc", size: 7, changes }
+  Job.new(Order { id: 7, name: "rose", outline }, "left")
+}
+
+// The machine has acknowledged three stitches, and been sent the last two red ones.
+fn job_in_mid_batch() -> Job {
+  var job = new_job()
+  expect job.hear(idle(), :status, 3) == :load(7, "abc")
+  expect job.hear(at(0), :load(7, "abc"), 3) is none
+  expect job.confirm_thread("red")
+  expect job.hear(at(0), :status, 3) == sew(0, 3)
+  expect job.hear(at(3), sew(0, 3), 3) == sew(3, 5)
+  job
+}
+
+test "a job stops at a thread change until that color is confirmed" {
+  var job = job_in_mid_batch()
+  expect not job.confirm_thread("green")  // It's too early.
+  expect job.hear(at(5), sew(3, 5), 3) is none
+  expect job.status() == :needs_thread("green")
+  expect not job.confirm_thread("red")
+  expect job.hear(at(5), :status, 3) is none
+
+  expect job.confirm_thread("green")
+  expect job.hear(at(5), :status, 3) == sew(5, 7)
+  expect job.hear(at(7), sew(5, 7), 3) is none
+  expect job.status() is :finished
+}
+
+test "a batch that never arrived is sent again" {
+  var job = job_in_mid_batch()
+  expect job.hear(at(3), :status, 3) == sew(3, 5)
+}
+
+test "a lost acknowledgement doesn't skip the thread change" {
+  var job = job_in_mid_batch()
+  expect job.hear(at(5), :status, 3) is none
+  expect job.status() == :needs_thread("green")
+}
+
+fn status_after(report: Report, asked: Request) -> Status {
+  var job = job_in_mid_batch()
+  expect job.hear(report, asked, 3) is none and job.sewn == 3
+  job.status()
+}
+
+test status_after {
+  at(2), :status                   => :held(:other_stitch(2))
+  at(4), :status                   => :held(:other_stitch(4))
+  at(6), :status                   => :held(:other_stitch(6))
+  at(3), sew(3, 5)                 => :held(:batch_refused)
+  at(3, digest: "abd"), :status    => :held(:other_design)
+  at(3, job: 8), :status           => :held(:other_design)
+  at(3, machine: "right"), :status => :held(:other_machine("right"))
+  idle(), :status                  => :held(:no_design)
+}
+
+test "a new job replaces an earlier one, but has to be loaded as asked" {
+  var job = new_job()
+  expect job.hear(at(9, job: 6), :load(6, "abc"), 3) == :load(7, "abc")
+  expect job.hear(at(9, job: 6), :load(7, "abc"), 3) is none
+  expect job.status() == :held(:other_design)
+}
+
+test "a machine that's already partway through a new job isn't reset" {
+  var job = new_job()
+  expect job.hear(at(3), :status, 3) is none
+  expect job.status() == :held(:other_stitch(3))
+}
+
+test "a hold lasts until it's released, the machine agrees and the thread is confirmed again" {
+  var job = job_in_mid_batch()
+  expect not job.release()
+  _ = job.hear(at(4), :status, 3)
+  expect job.hear(at(3), :status, 3) is none and job.status() is :held(_)
+
+  // Winding on to the end of the broken batch would leave a gap.
+  expect job.release() and not job.confirm_thread("red")
+  expect job.hear(at(5), :status, 3) is none and job.status() == :held(:other_stitch(5))
+
+  expect job.release()
+  expect job.hear(at(3), :status, 3) is none and job.status() == :needs_thread("red")
+  expect job.confirm_thread("red")
+  expect job.hear(at(3), :status, 3) == sew(3, 5)
+}
