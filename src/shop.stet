@@ -1,0 +1,110 @@
+// The queue, and the jobs that are on machines. This is all that's saved, apart from the designs.
+import json { Json }
+import ./design { Outline, Word }
+import ./job { BatchSize, Hold, Job, Order }
+import ./protocol { JobId, Report, Request }
+
+pub type Shop {
+  pub readonly next_id: JobId = 1,
+  pub readonly queue: List<Order> = [],
+  pub readonly jobs: List<Job> = [],
+}
+  // Ids rise through `jobs` and then `queue`, so no job is in two places. A machine has one job.
+  // allow(slow-guard): there are no more jobs than machines.
+  claim every i in 0..@jobs.size {
+    every j in 0..i {
+      @jobs[j].order.id < @jobs[i].order.id and @jobs[j].machine != @jobs[i].machine
+    }
+  }
+  // allow(slow-guard): it's tested once at each start, on a queue that was typed in.
+  claim every i in 0..@queue.size {
+    every j in 0..i { @queue[j].id < @queue[i].id }
+  }
+  // allow(slow-guard): there are no more jobs than machines.
+  claim every job in @jobs {
+    every order in @queue { job.order.id < order.id }
+  }
+  claim every job in @jobs { job.order.id < @next_id }
+  claim every order in @queue { order.id < @next_id }
+
+pub Shop is Json
+
+pub fn Shop.new() -> Shop { Shop {} }
+
+pub fn Shop.has(self, id: JobId) -> Bool {
+  @queue.any(order => order.id == id) or @jobs.any(job => job.order.id == id)
+}
+
+pub fn Shop.job_on(self, machine: Str) -> read Job? {
+  @jobs.first_where(job => job.machine == machine)
+}
+
+fn Shop.find_job_on(self, machine: Str) -> Size? { @jobs.find_where(job => job.machine == machine) }
+
+fn Shop.find_job(self, id: JobId) -> Size? { @jobs.find_where(job => job.order.id == id) }
+
+pub fn Shop.add(edit self, name: Str, outline: Outline) -> JobId {
+  claim not (old self).has(result)
+  claim @queue == old @queue + [Order { id: result, name, outline }] and @jobs == old @jobs
+
+  id = @next_id
+  @next_id += 1
+  @queue.push(Order { id, name, outline })
+  id
+}
+
+// Whether a report from this machine would move anything on.
+pub fn Shop.has_work_for(self, machine: Str) -> Bool {
+  job = @job_on(machine) else return not @queue.is_empty()
+  job.status() is not :needs_thread(_) | :held(_)
+}
+
+// Takes a machine's answer to `asked`, and returns what to send it next, if anything. A free
+// machine gets the oldest order.
+pub fn Shop.hear(
+  edit self,
+  machine: Word,
+  report: Report,
+  asked: Request,
+  batch_size: BatchSize,
+) -> Request? {
+  // A finished job stays until now, so that it's saved and shown as finished first.
+  if @find_job_on(machine) is some(at) and @jobs[at].status() is :finished { @jobs.remove(at) }
+
+  if @find_job_on(machine) is none and report.machine == machine and not @queue.is_empty() {
+    @jobs.push(Job.new(@queue.remove(0), machine))
+  }
+
+  at = try @find_job_on(machine)
+  @jobs[at].hear(report, asked, batch_size)
+}
+
+// Returns false unless this machine's job is waiting for this color.
+pub fn Shop.confirm_thread(edit self, machine: Str, color: Str) -> Bool {
+  at = @find_job_on(machine) else return false
+  @jobs[at].confirm_thread(color)
+}
+
+// Does nothing if the job has finished or been canceled.
+pub fn Shop.hold(edit self, id: JobId, reason: Hold) {
+  if @find_job(id) is some(at) and @jobs[at].status() is not :finished { @jobs[at].hold(reason) }
+}
+
+// Returns false unless that job is held.
+pub fn Shop.release(edit self, id: JobId) -> Bool {
+  at = @find_job(id) else return false
+  @jobs[at].release()
+}
+
+// Returns false if there's no such job.
+pub fn Shop.cancel(edit self, id: JobId) -> Bool {
+  claim result == (old self).has(id) and not @has(id)
+
+  if @find_job(id) is some(at) {
+    @jobs.remove(at)
+  } else {
+    @queue.remove(@queue.find_where(order => order.id == id) else return false)
+  }
+
+  true
+}
