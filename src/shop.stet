@@ -31,6 +31,8 @@ pub Shop is Json
 
 pub fn Shop.new() -> Shop { Shop {} }
 
+pub fn Shop.size(self) -> Int { @queue.size + @jobs.size }
+
 pub fn Shop.has(self, id: JobId) -> Bool {
   @queue.any(order => order.id == id) or @jobs.any(job => job.order.id == id)
 }

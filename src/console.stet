@@ -1,0 +1,74 @@
+// The operator's commands, which are typed one to a line.
+import io
+import tasks
+import ./design
+import ./job { Order }
+import ./protocol { JobId }
+import ./screen { say }
+import ./store { Saved, Store }
+
+type Command = add(file: Text) | cancel(JobId) | status | help
+type Refusal { message: Text }
+
+const help = "commands: add FILE, cancel JOB, status, quit"
+
+fn parse_id(word: Str) -> JobId? { JobId.of(try word.to_int()) }
+
+fn parse(line: Str) -> Command? {
+  match line.words().list() {
+    ["add", _, ..] => :add(line.trim().trim_prefix("add").trim())  // The name may have spaces.
+    ["cancel", id] => :cancel(try parse_id(id))
+    ["status"] => :status
+    ["help"] => :help
+    else => none
+  }
+}
+
+// Carries out commands until `quit`, the end of the input or a cancel. Returns false if any of them
+// was refused.
+pub fn run(store: Store, designs: Path) -> Bool {
+  var input = io.stdin(), were_all_done = true
+  while not tasks.is_canceled() {
+    bytes = (input.read_line() catch io.Error { reason: :canceled, .. } { none }) else break
+    line = bytes.utf8_lossy()
+    if line.is_blank() { continue }
+    if line.trim() == "quit" { break }
+    carry_out(store, designs, line) catch Refusal { message } {
+      say(message)
+      were_all_done = false
+    }
+  }
+
+  were_all_done
+}
+
+fn carry_out(store: Store, designs: Path, line: Str) {
+  command = parse(line) else fail Refusal { message: help }
+  match command {
+    :add(name) => add(store, designs, name)
+    :cancel(id) => {
+      if not store.change((edit shop) => shop.cancel(id)) {
+        fail Refusal { message: "there is no job {id}" }
+      }
+
+      say("job {id} is canceled")
+    }
+    :status => screen.show_shop(Saved.get())
+    :help => say(help)
+  }
+}
+
+fn add(store: Store, designs: Path, name: Str) {
+  path = designs.inside(name) else fail cannot_add(name, "it isn't in the designs folder")
+  file = io.read(path) catch e { fail cannot_add(name, "{e.unquoted()}") }
+  parsed = design.parse(file) catch e {
+    fail cannot_add(name, "line {e.line_number}: {e.problem.message}")
+  }
+
+  id = store.add(name, parsed.outline, file)
+  screen.show_order(Order { id, name, outline: parsed.outline })
+}
+
+fn cannot_add(name: Str, reason: Str) -> Refusal {
+  Refusal { message: "can't add {name}: {reason}" }
+}

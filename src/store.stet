@@ -1,0 +1,94 @@
+// The state folder, and the one way to change the shop. A change is on the disk before anyone acts
+// on it, so a stop at any moment loses nothing.
+//
+//     jobs.json    the Shop
+//     job-N.copy   job N's design file, as it was when the job was added
+import io
+import json
+import semaphore
+import tasks
+import ./design { Outline }
+import ./protocol { JobId }
+import ./screen
+import ./shop { Shop }
+
+// The shop as it was last saved.
+pub shared port Saved = Latest { get, set }
+
+// A change waits for the disk, so changes take turns.
+pub shared port Turn = semaphore.Semaphore
+
+pub type Latest { shop: Shop }
+
+fn Latest.get(self) -> Shop { @shop }
+
+fn Latest.set(edit self, take shop: Shop) { @shop = shop }
+
+pub type Store { folder: Path, lock: io.Lock }
+
+pub type OpenError = in_use | damaged(json.Error)
+
+pub fn Store.open(folder: Path) -> Store {
+  io.make_folders(folder)
+  lock = io.lock("{folder}/", 0s) catch io.Error { reason: :busy, .. } { fail OpenError.in_use }
+  Store { folder, lock }
+}
+
+pub fn Store.load(self) -> Latest {
+  saved = io.read(@jobs_path()) catch io.Error { reason: :missing, .. } {
+    return Latest { shop: Shop.new() }
+  }
+
+  shop = json.decode_saved<Shop>(saved) catch e { fail OpenError.damaged(e) }
+
+  // The last run may have stopped before its last save was durable.
+  @save(shop)
+  @remove_unused_copies(shop)
+  Latest { shop }
+}
+
+fn Store.jobs_path(self) -> Path { "{@folder}/jobs.json" }
+
+fn copy_name(id: JobId) -> Text { "job-{id}.copy" }
+
+fn Store.copy_path(self, id: JobId) -> Path { "{@folder}/{copy_name(id)}" }
+
+fn Store.save(self, shop: Shop) { io.save(@jobs_path(), json.encode(shop)) }
+
+fn Store.remove_unused_copies(self, shop: Shop) {
+  var used = Set.of(shop.queue.map(order => copy_name(order.id)))
+  used.extend(shop.jobs.map(job => copy_name(job.order.id)))
+  for name in io.list_names(@folder) {
+    if name.starts_with("job-") and name.ends_with(".copy") and not used.has(name) {
+      io.remove("{@folder}/{name}", durable: false)
+    }
+  }
+}
+
+// A shutdown doesn't interrupt this, so an acknowledgement that has been read is always saved.
+pub fn Store.change<R: Owned>(self, apply: fn(edit Shop) -> R fails io.Error) -> R {
+  tasks.uncanceled(forever, () => semaphore.with_permit(Turn, () => {
+    was = Saved.get()
+    var now = copy was
+    result = apply(edit now)
+    if now != was {
+      @save(now)
+      Saved.set(now)
+      screen.show_changes(was, now)
+      if now.size() < was.size() { @remove_unused_copies(now) }
+    }
+
+    result
+  })) catch tasks.CancelReason(_) {
+    panic("an uncanceled wait with no limit always gets its turn")
+  }
+}
+
+// Queues a design, and keeps a copy of its file, so that a later edit can't change the job.
+pub fn Store.add(self, name: Str, outline: Outline, file: [u8]) -> JobId {
+  @change((edit shop) => {
+    id = shop.add(name, outline)
+    io.save(@copy_path(id), file)
+    id
+  })
+}
