@@ -12,12 +12,10 @@ type Refusal { message: Text }
 
 const help = "commands: add FILE, cancel JOB, status, quit"
 
-fn parse_id(word: Str) -> JobId? { JobId.of(try word.to_int()) }
-
 fn parse(line: Str) -> Command? {
   match line.words().list() {
     ["add", _, ..] => :add(line.trim().trim_prefix("add").trim())  // The name may have spaces.
-    ["cancel", id] => :cancel(try parse_id(id))
+    ["cancel", id] => :cancel(try protocol.parse_job_id(id))
     ["status"] => :status
     ["help"] => :help
     else => none

@@ -1,6 +1,6 @@
 // What the spooler and a machine say to each other. The machine answers each request with one
 // report, so a report is both an acknowledgement and a statement of where it is.
-import ./design { Word }
+import ./design { Stitch, Word }
 
 pub type JobId = Int where it >= 1
 
@@ -14,3 +14,35 @@ pub data Report { machine: Word, checkpoint: Checkpoint? }
 pub data Batch { start: Checkpoint, to: Size }
 
 pub type Request = status | load(job: JobId, digest: Word) | sew(Batch)
+
+pub const status_line = "status\n"
+
+pub fn load_line(job: JobId, digest: Word) -> Text { "load {job} {digest}\n" }
+
+// A batch is one line, so a machine can tell if it was cut short. It names the checkpoint that it
+// follows, so a machine can refuse it if anything has changed since its report.
+pub fn sew_line(batch: Batch, stitches: [Stitch]) -> Text {
+  var line = "sew {batch.start.job} {batch.start.digest} {batch.start.sewn}"
+  for stitch in stitches[batch.start.sewn..batch.to] { line.add(" {stitch.x},{stitch.y}") }
+  line + "\n"
+}
+
+// Reads "NAME idle" or "NAME at JOB DIGEST SEWN".
+pub fn parse_report(line: [u8]) -> Report? {
+  text = try line.utf8()
+  match text.words().list() {
+    [name, "idle"] => Report { machine: try Word.of(name), checkpoint: none }
+    [name, "at", job, digest, sewn] => {
+      checkpoint = Checkpoint {
+        job: try parse_job_id(job),
+        digest: try Word.of(digest),
+        sewn: try Size.of(try sewn.parse_digits(10)),
+      }
+
+      Report { machine: try Word.of(name), checkpoint }
+    }
+    else => none
+  }
+}
+
+pub fn parse_job_id(word: Str) -> JobId? { JobId.of(try word.parse_digits(10)) }

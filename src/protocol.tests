@@ -1,0 +1,31 @@
+test "a batch has just its own stitches" {
+  stitches = [
+    Stitch { x: 0, y: 0 },
+    Stitch { x: 1, y: -2 },
+    Stitch { x: 3, y: 4 },
+    Stitch { x: 5, y: 6 },
+  ]
+  batch = Batch { start: Checkpoint { job: 7, digest: "abc", sewn: 1 }, to: 3 }
+  expect sew_line(batch, stitches) == "sew 7 abc 1 1,-2 3,4\n"
+}
+
+test "a report is read as it was written" (job: JobId, sewn: Size) {
+  expect parse_report("left idle") == Report { machine: "left", checkpoint: none }
+  expect parse_report("left at {job} abc {sewn}")
+    == Report { machine: "left", checkpoint: Checkpoint { job, digest: "abc", sewn } }
+}
+
+test "anything else isn't a report" {
+  line = each(
+    "",
+    "left",
+    "left idle now",
+    "left at 1 abc",
+    "left at 0 abc 1",
+    "left at 1 abc -1",
+    "left at 1 abc 99999999999999999999",
+    "left at 1 abc 1 2",
+    "\u{1b}[2J idle",
+  )
+  expect parse_report(line) is none
+}
