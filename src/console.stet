@@ -7,14 +7,23 @@ import ./protocol { JobId }
 import ./screen { say }
 import ./store { Saved, Store }
 
-type Command = add(file: Text) | cancel(JobId) | status | help
+type Command =
+  | add(file: Text)
+  | thread(machine: Text, color: Text)
+  | retry(JobId)
+  | cancel(JobId)
+  | status
+  | help
+
 type Refusal { message: Text }
 
-const help = "commands: add FILE, cancel JOB, status, quit"
+const help = "commands: add FILE, thread MACHINE COLOR, retry JOB, cancel JOB, status, quit"
 
 fn parse(line: Str) -> Command? {
   match line.words().list() {
     ["add", _, ..] => :add(line.trim().trim_prefix("add").trim())  // The name may have spaces.
+    ["thread", machine, color] => :thread(machine, color)
+    ["retry", id] => :retry(try protocol.parse_job_id(id))
     ["cancel", id] => :cancel(try protocol.parse_job_id(id))
     ["status"] => :status
     ["help"] => :help
@@ -44,6 +53,14 @@ fn carry_out(store: Store, designs: Path, line: Str) {
   command = parse(line) else fail Refusal { message: help }
   match command {
     :add(name) => add(store, designs, name)
+    :thread(machine, color) => if not store.change(
+      (edit shop) => shop.confirm_thread(machine, color)
+    ) {
+      fail Refusal { message: "{machine} isn't waiting for {color}" }
+    }
+    :retry(id) => if not store.change((edit shop) => shop.release(id)) {
+      fail Refusal { message: "job {id} isn't held" }
+    }
     :cancel(id) => {
       if not store.change((edit shop) => shop.cancel(id)) {
         fail Refusal { message: "there is no job {id}" }

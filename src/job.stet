@@ -9,7 +9,13 @@ pub type BatchSize = Int where it >= 1
 pub data Order is Json { id: JobId, name: Text, outline: Outline }
 
 // Why a job is held for the operator.
-pub type Hold = other_machine(Word) | no_design | other_design | other_stitch(Size) | batch_refused
+pub type Hold =
+  | other_machine(Word)
+  | no_design
+  | other_design
+  | other_stitch(Size)
+  | batch_refused
+  | damaged_copy
 
 // A job is `rechecking` from when the operator releases it until its machine next reports.
 type Stage = active | held(Hold) | rechecking

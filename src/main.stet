@@ -1,36 +1,78 @@
-// spooler --designs FOLDER --state FOLDER
+// spooler --designs FOLDER --state FOLDER --machines FILE
 //
 // Feeds a queue of designs to embroidery machines, and takes the operator's commands on standard
 // input.
 import cli
 import io
+import json { Json }
 import semaphore
+import settings
+import tasks
 import ./console
+import ./job { BatchSize }
+import ./link { Machine, Pace }
 import ./screen { Screen }
 import ./store { OpenError, Saved, Store, Turn }
 
 // Feeds a queue of designs to embroidery machines. Type `help` once it's running.
 data Options {
-  designs: cli.File,  // the folder of design files
-  state: cli.File,    // the folder to keep the queue and progress in
+  designs: cli.File,       // the folder of design files
+  state: cli.File,         // the folder to keep the queue and progress in
+  machines: cli.File?,     // a JSON file that has each machine's name, host and port
+  batch: BatchSize = 100,  // how many stitches to send at a time
+  timeout: Timeout = 1m,   // how long a machine has to answer, or to sew a batch
 }
 
-Options is cli.Cli { designs as "--designs FOLDER", state as "--state FOLDER" }
+Options is cli.Cli {
+  designs as "--designs FOLDER"
+  state as "--state FOLDER"
+  machines as "--machines FILE"
+  timeout as "--timeout DURATION"
+}
+
+type Timeout = Duration where it > 0s
+
+data MachineList is Json { machines: List<Machine> }
+  where Set.of(machines.map(machine => machine.name)).size == machines.size,
+    "two machines have the same name"
+
+// With no list of machines, the spooler only takes commands.
+fn read_machines() -> List<Machine> {
+  settings.load(() => {
+    file = cli.given<Options>().machines else return List<Machine>()
+    settings.read_json<MachineList>(file.path()).machines
+  })
+}
+
+// Runs the console and all the machines at once, until the console ends.
+fn spool(store: Store, options: Options, machines: [Machine]) -> Bool {
+  pace = Pace { batch_size: options.batch, timeout: options.timeout }
+  (were_all_done, _) = tasks.all(
+    () => {
+      result = console.run(store, options.designs.path())
+      tasks.cancel_siblings()
+      result
+    },
+    () => tasks.each_index(machines.size, i => link.run(store, machines[i], pace)),
+  )
+  were_all_done
+}
 
 // Returns false if any command was refused.
-fn serve(options: Options) -> Bool {
+fn serve(options: Options, machines: [Machine]) -> Bool {
   store = Store.open(options.state.path())
   with Saved = store.load(), Turn = semaphore.Semaphore.new(1), Screen = screen.new() {
     screen.while_printing(() => {
       screen.show_shop(Saved.get())
-      console.run(store, options.designs.path())
+      spool(store, options, machines)
     })
   }
 }
 
-fn main() -> u8 {
+pub fn main() -> u8 {
   options = cli.read<Options>("spooler") catch e { return cli.report(e) }
-  were_all_done = serve(options) catch e {
+  machines = read_machines() catch e { return io.report(2, "spooler: {e}") }
+  were_all_done = serve(options, machines) catch e {
     return match e {
       OpenError(:in_use) => io.report(1, "spooler: another spooler is using {options.state}")
       OpenError(:damaged(why)) => io.report(1, "spooler: jobs.json is damaged: {why}")

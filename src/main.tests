@@ -86,3 +86,15 @@ test "the spooler stops if nobody can see what it says" with scenarios {
     expect process.wait_for_exit(1s) == 1
   })
 }
+
+test "a list of machines that makes no sense is refused" with scenarios {
+  with_designs(() => {
+    machine = `{"name": "left", "host": "127.0.0.1", "port": 7000}`
+    write_file("twice", "\{\"machines\": [{machine}, {machine}]}")
+    write_file("spaced", "\{\"machines\": [{machine.replace("left", "far left")}]}")
+    for file in ["twice", "spaced", "missing"] {
+      result = run_command("{spooler} --machines {file}")
+      expect result.exit_code == 2 and result.stderr.contains(file)
+    }
+  })
+}

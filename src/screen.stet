@@ -70,6 +70,7 @@ fn explain(reason: Hold) -> Text {
     :other_design => "the machine has another job or design loaded"
     :other_stitch(sewn) => "the machine is at stitch {sewn}"
     :batch_refused => "the machine didn't sew its last batch"
+    :damaged_copy => "the spooler's copy of the design is damaged or can't be read"
   }
 }
 

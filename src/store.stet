@@ -7,13 +7,14 @@ import io
 import json
 import semaphore
 import tasks
-import ./design { Outline }
+import ./design { Design, Outline }
 import ./protocol { JobId }
 import ./screen
 import ./shop { Shop }
 
 // The shop as it was last saved.
-pub shared port Saved = Latest { get, set }
+pub shared port Saved = Latest { get, set, has_work_for }
+pub const changed = tasks.Notify.new()
 
 // A change waits for the disk, so changes take turns.
 pub shared port Turn = semaphore.Semaphore
@@ -22,7 +23,12 @@ pub type Latest { shop: Shop }
 
 fn Latest.get(self) -> Shop { @shop }
 
-fn Latest.set(edit self, take shop: Shop) { @shop = shop }
+fn Latest.set(edit self, take shop: Shop) {
+  @shop = shop
+  changed.wake_all()
+}
+
+fn Latest.has_work_for(self, machine: Str) -> Bool { @shop.has_work_for(machine) }
 
 pub type Store { folder: Path, lock: io.Lock }
 
@@ -91,4 +97,9 @@ pub fn Store.add(self, name: Str, outline: Outline, file: [u8]) -> JobId {
     io.save(@copy_path(id), file)
     id
   })
+}
+
+// Returns none if the job's copy can't be read as a design.
+pub fn Store.read_copy(self, id: JobId) -> Design? {
+  design.parse(io.read(@copy_path(id))) catch _ { none }
 }

@@ -1,0 +1,141 @@
+// Plays the machines, from the README's account of the protocol. They obey whatever they're sent,
+// and fail the test at any stitch that would spoil a garment.
+import net
+import streams
+import tasks
+import server/scenarios { HostProcess, start_command, wait }
+import ./main
+
+// Stitch n of each design is at (n, 0), so a machine can tell if one is skipped or repeated.
+pub const rose = "thread red\n0 0\n1 0\n2 0\n3 0\n4 0\nthread green\n5 0\n6 0\nend\n"
+pub const rose_colors: List<Text> = ["red", "red", "red", "red", "red", "green", "green"]
+
+pub const names: List<Text> = ["left", "right"]
+pub const left = 0
+pub const right = 1
+pub const stitch_time = 1s
+
+pub data FakeMachine {
+  name: Text,
+  job: Text? = none,
+  digest: Text = "",
+  sewn: Int = 0,
+  thread: Text = "",
+  is_sewing: Bool = false,
+  connections: Int = 0,
+}
+
+pub shared port Floor = Workshop { machine, set, accept, load, sew, garments }
+
+// `garments` has how many stitches each job's garment has had.
+pub type Workshop { machines: List<FakeMachine>, garments: Map<Text, Int> = Map() }
+
+pub fn Workshop.new() -> Workshop {
+  Workshop { machines: names.map(name => FakeMachine { name }) }
+}
+
+fn Workshop.machine(self, index: Int) -> FakeMachine { @machines[index] }
+
+fn Workshop.set(edit self, index: Int, take machine: FakeMachine) { @machines[index] = machine }
+
+fn Workshop.garments(self) -> Map<Text, Int> { @garments }
+
+fn Workshop.accept(edit self, index: Int) -> Int {
+  @machines[index].connections += 1
+  @machines[index].connections
+}
+
+fn Workshop.load(edit self, index: Int, job: Str, digest: Str) {
+  expect not @garments.has(job)  // A job that has begun is never started again, on any machine.
+  @machines[index] = FakeMachine { ..@machines[index], job, digest, sewn: 0, thread: "" }
+}
+
+fn Workshop.sew(edit self, index: Int, job: Str, digest: Str, stitch: Str) {
+  edit machine = @machines[index]
+  expect machine.job == job and machine.digest == digest
+  edit on_garment = @garments.get_or_insert(job, 0)
+  expect stitch == "{on_garment},0" and machine.sewn == on_garment
+  expect machine.thread == rose_colors[on_garment]
+  on_garment += 1
+  machine.sewn += 1
+}
+
+pub fn change_machine(index: Int, change: nonblocking fn(edit FakeMachine)) {
+  var machine = Floor.machine(index)
+  change(edit machine)
+  Floor.set(index, machine)
+}
+
+fn obey(index: Int, request: Str) {
+  words = request.words().list()
+  match words {
+    ["status"] => {}
+    ["load", job, digest] => Floor.load(index, job, digest)
+    ["sew", job, digest, from, _, ..] => {
+      expect from.to_int() == Floor.machine(index).sewn
+      change_machine(index, machine => machine.is_sewing = true)
+      for stitch in words[4..] {
+        _ = tasks.sleep(stitch_time)
+        Floor.sew(index, job, digest, stitch)
+      }
+
+      change_machine(index, machine => machine.is_sewing = false)
+    }
+    else => panic("unknown request: {request}")
+  }
+}
+
+fn report(machine: FakeMachine) -> Text {
+  job = machine.job else return "{machine.name} idle\n"
+  "{machine.name} at {job} {machine.digest} {machine.sewn}\n"
+}
+
+fn serve(index: Int, connection: net.Conn) {
+  number = Floor.accept(index)
+  var lines = streams.LineReader.new(1000)
+  while connection.next_line(edit lines) {
+    while Floor.machine(index).is_sewing and tasks.sleep(100ms) is :woke {}
+    if Floor.machine(index).connections != number { return }  // A newer one has replaced it.
+    obey(index, lines.line().utf8_lossy())
+    connection.add(report(Floor.machine(index)))
+  }
+}
+
+fn run_machines() {
+  tasks.each_index(names.size, index => {
+    port = net.Port.of(7000 + index) else panic("it's in range")
+    listener = net.listen("127.0.0.1", port) catch e { panic("{e}") }
+    tasks.workers(() => listener.next_client(), client => serve(index, client) catch _ {})
+  })
+}
+
+const left_json = `{"name": "left", "host": "127.0.0.1", "port": 7000}`
+const right_json = `{"name": "right", "host": "127.0.0.1", "port": 7001}`
+pub const one_machine = "--designs designs --state state --batch 3 --machines one.json"
+pub const two_machines = "--designs designs --state state --batch 3 --machines two.json"
+
+pub fn in_workshop(scene: fn()) {
+  one = "\{\"machines\": [{left_json}]}"
+  two = "\{\"machines\": [{left_json}, {right_json}]}"
+  files: [(Str, [u8])] = [("designs/rose", rose), ("one.json", one), ("two.json", two)]
+  scenarios.run(main.main, autostart: false, files: files, beside: run_machines, scene)
+}
+
+pub fn start_spooler(arguments: Str = one_machine) -> HostProcess {
+  process = start_command(arguments)
+  wait(500ms)
+  process
+}
+
+pub fn enter(spooler: HostProcess, command: Str) {
+  spooler.type_text("{command}\n")
+  wait(500ms)
+}
+
+// Puts a thread on the machine, and tells the spooler.
+pub fn thread(spooler: HostProcess, index: Int, color: Str) {
+  change_machine(index, machine => machine.thread = color)
+  enter(spooler, "thread {names[index]} {color}")
+}
+
+pub fn last_line(spooler: HostProcess) -> Text { spooler.stdout().lines().last() else "" }
