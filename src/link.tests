@@ -1,8 +1,8 @@
 // These tests run the real main against the machines in workshop.tests.
 import server/scenarios { HostProcess, read_file, wait, write_file }
 import ./workshop {
-  Floor, Workshop, enter, in_workshop, last_line, left, right, rose, start_spooler, thread,
-  two_machines,
+  Floor, Mishap, Workshop, change_machine, sewn, enter, in_workshop, last_line, left, right, rose,
+  start_spooler, thread, two_machines,
 }
 
 with scenarios, Floor = Workshop.new()
@@ -33,5 +33,136 @@ test "a job is sewn from start to end" {
 
       """
     expect Floor.garments() == Map.of_pairs([("1", 7)]) and read_file("state/job-1.copy") is none
+  })
+}
+
+// Leaves job 1 on the left machine, which is partway through the first three stitches.
+fn start_rose(spooler: HostProcess) {
+  enter(spooler, "add rose")
+  thread(spooler, left, "red")
+}
+
+fn finish_rose(spooler: HostProcess) {
+  wait(1m)
+  expect sewn(1) == 5 and last_line(spooler).ends_with("thread left green")
+  thread(spooler, left, "green")
+  wait(5s)
+  expect sewn(1) == 7 and last_line(spooler) == "left: job 1 (rose) is finished"
+}
+
+test "while one machine waits for its thread, the other works through the queue" {
+  in_workshop(() => {
+    spooler = start_spooler(two_machines)
+    enter(spooler, "add rose\nadd rose\nadd rose")
+    thread(spooler, left, "red")
+    for _ in 0..2 {
+      for color in ["red", "green"] {
+        thread(spooler, right, color)
+        wait(6s)
+      }
+    }
+
+    expect Floor.garments().values().sorted() == [5, 7, 7]
+    thread(spooler, left, "green")
+    wait(5s)
+    expect Floor.garments().values() == [7, 7, 7]
+  })
+}
+
+test "a connection that drops just before a thread change doesn't skip it" {
+  in_workshop(() => {
+    spooler = start_spooler()
+    start_rose(spooler)
+    mishap: Mishap = each(:hangs_up_before, :hangs_up_after, :garbles_answer)
+    change_machine(left, machine => machine.mishap = mishap)
+    finish_rose(spooler)
+    expect Floor.machine(left).connections == 2
+  })
+}
+
+test "a machine that stops inside a batch is held, however often it's retried" {
+  in_workshop(() => {
+    spooler = start_spooler()
+    start_rose(spooler)
+    change_machine(left, machine => machine.mishap = :stops_after_one_stitch)
+    for _ in 0..2 {
+      wait(1m)
+      expect sewn(1) == 4
+        and last_line(spooler)
+          == "left: job 1 (rose) is HELD at stitch 3 of 7: the machine is at stitch 4. Type retry 1 or cancel 1"
+      enter(spooler, "retry 1")
+    }
+
+    enter(spooler, "cancel 1\nadd rose")
+    expect last_line(spooler).starts_with("left: job 2 (rose) is waiting at stitch 0")
+  })
+}
+
+type Meddling = other_design | other_job | cleared | wound_on | swapped
+
+test "a machine that's meddled with during a thread change is held until it's put right" {
+  in_workshop(() => {
+    spooler = start_spooler()
+    start_rose(spooler)
+    wait(6s)
+    proper = Floor.machine(left)
+    meddling = each(Meddling.all)
+    change_machine(left, machine => match meddling {
+      :other_design => machine.digest += "0"
+      :other_job => machine.job = "2"
+      :cleared => machine.job = none
+      :wound_on => machine.sewn = 6
+      :swapped => machine.name = "right"
+    })
+
+    thread(spooler, left, "green")
+    wait(1m)
+    expect sewn(1) == 5 and spooler.stdout().contains("is HELD at stitch 5")
+
+    change_machine(left, machine => machine = workshop.FakeMachine {
+      ..proper,
+      connections: machine.connections,
+    })
+
+    wait(1m)
+    expect sewn(1) == 5
+    enter(spooler, "retry 1")
+    finish_rose(spooler)
+  })
+}
+
+test "editing a design doesn't change a job that has been added" {
+  in_workshop(() => {
+    spooler = start_spooler()
+    enter(spooler, "add rose")
+    write_file("designs/rose", rose.replace("3 0", "3 9"))
+    thread(spooler, left, "red")
+    finish_rose(spooler)
+  })
+}
+
+test "a job whose copy of the design is damaged is held" {
+  in_workshop(() => {
+    spooler = start_spooler()
+    enter(spooler, "add rose")
+    write_file("state/job-1.copy", each(rose.replace("1 0", "1 9"), ""))
+    thread(spooler, left, "red")
+    expect last_line(spooler).contains("HELD at stitch 0 of 7: the spooler's copy")
+
+    write_file("state/job-1.copy", rose)
+    enter(spooler, "retry 1")
+    thread(spooler, left, "red")
+    finish_rose(spooler)
+  })
+}
+
+test "a job that's canceled gets no further batch" {
+  in_workshop(() => {
+    spooler = start_spooler()
+    start_rose(spooler)
+    enter(spooler, "cancel 1\nadd rose")
+    wait(1m)
+    expect sewn(1) == 3
+      and last_line(spooler).starts_with("left: job 2 (rose) is waiting at stitch 0")
   })
 }

@@ -15,8 +15,12 @@ pub const left = 0
 pub const right = 1
 pub const stitch_time = 1s
 
+// What a machine does with its next batch.
+pub type Mishap = hangs_up_before | hangs_up_after | stops_after_one_stitch | garbles_answer
+
 pub data FakeMachine {
   name: Text,
+  mishap: Mishap? = none,
   job: Text? = none,
   digest: Text = "",
   sewn: Int = 0,
@@ -96,7 +100,17 @@ fn serve(index: Int, connection: net.Conn) {
   while connection.next_line(edit lines) {
     while Floor.machine(index).is_sewing and tasks.sleep(100ms) is :woke {}
     if Floor.machine(index).connections != number { return }  // A newer one has replaced it.
-    obey(index, lines.line().utf8_lossy())
+    request = lines.line().utf8_lossy()
+    mishap = if request.starts_with("sew") { Floor.machine(index).mishap } else { none }
+    if mishap is not none { change_machine(index, machine => machine.mishap = none) }
+    if mishap is some(:hangs_up_before) { return }
+    if mishap is some(:stops_after_one_stitch) {
+      return obey(index, request.words().list()[..5].join(" "))
+    }
+
+    obey(index, request)
+    if mishap is some(:hangs_up_after) { return }
+    if mishap is some(:garbles_answer) { connection.add("? ") }
     connection.add(report(Floor.machine(index)))
   }
 }
@@ -137,5 +151,7 @@ pub fn thread(spooler: HostProcess, index: Int, color: Str) {
   change_machine(index, machine => machine.thread = color)
   enter(spooler, "thread {names[index]} {color}")
 }
+
+pub fn sewn(job: Int) -> Int { Floor.garments().get("{job}") else 0 }
 
 pub fn last_line(spooler: HostProcess) -> Text { spooler.stdout().lines().last() else "" }
