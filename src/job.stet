@@ -16,6 +16,7 @@ pub type Hold =
   | other_stitch(Size)
   | batch_refused
   | damaged_copy
+  | unreachable
 
 // A job is `rechecking` from when the operator releases it until its machine next reports.
 type Stage = active | held(Hold) | rechecking
@@ -192,7 +193,7 @@ pub fn Job.hold(edit self, reason: Hold) {
 
   // Unless we just haven't heard from the right machine, the outstanding batch wasn't sewn as it
   // was sent. Accepting its end later could skip stitches.
-  if reason is not :other_machine(_) { @sent = @sewn }
+  if reason is not :unreachable | :other_machine(_) { @sent = @sewn }
 }
 
 // Has the machine's next report checked again. Returns false if the job isn't held.

@@ -1,5 +1,6 @@
 // The connection to one machine. Each machine has a task of its own, which sends one request at a
 // time and waits for its answer.
+import backoff
 import json { Json }
 import net
 import streams
@@ -12,7 +13,12 @@ import ./store { Saved, Store }
 
 // How often a machine that has nothing to do is asked for a report.
 const poll_interval = 10s
-const reconnect_delay = 1s
+const first_retry_delay = 1s
+const max_retry_delay = 1m
+
+// After this many failures in a row the job is held, so that a machine that comes back hours later
+// doesn't start sewing with nobody beside it. The machine is still retried.
+const max_failures = 8
 const max_report_bytes = 1024
 
 pub data Machine is Json { name: Word, host: net.Host, port: net.Port }
@@ -27,6 +33,7 @@ type Link {
   pace: Pace,
   // The design that the last batch came from.
   design: Design? = none,
+  failures: Int = 0,
 }
 
 // Feeds the machine until the task is canceled, and fails only if progress can't be saved.
@@ -35,17 +42,39 @@ pub fn run(store: Store, machine: Machine, pace: Pace) {
   while not tasks.is_canceled() {
     link.connect_and_feed() catch Dropped { reason } {
       if tasks.is_canceled() { return }
-      say("{machine.name}: {reason}")
-      _ = tasks.sleep(reconnect_delay)
+      link.back_off(reason)
     }
   }
+}
+
+fn Link.back_off(edit self, reason: Str) {
+  name = @machine.name
+  @failures += 1
+  delay = backoff.delay_after(@failures, first_retry_delay, max_retry_delay)
+
+  // Reporting every failure of a machine that's switched off would bury the other machines' news.
+  if @failures < max_failures {
+    say("{name}: {reason}; trying again in {delay}")
+  } else if @failures == max_failures {
+    say("{name}: {reason}; trying again every {delay}")
+  }
+
+  if @failures >= max_failures {
+    @store.change((edit shop) => if shop.job_on(name)?.order.id is some(id) {
+      shop.hold(id, :unreachable)
+    })
+  }
+
+  // If the operator retries or cancels a held job, they needn't wait for the delay.
+  was_held = Saved.is_held(name)
+  _ = store.changed.wait_until(delay, () => was_held and not Saved.is_held(name))
 }
 
 fn Link.connect_and_feed(edit self) {
   connection = net.connect(@machine.host, @machine.port) catch e { fail Dropped { reason: "{e}" } }
 
   var lines = streams.LineReader.new_fail_fast(max_report_bytes)
-  var request = Request.status
+  var request = Request.status, is_first_answer = true
   while not tasks.is_canceled() {
     line = @line_for(request) else {
       request = :status
@@ -53,10 +82,19 @@ fn Link.connect_and_feed(edit self) {
     }
 
     report = ask(connection, edit lines, line, @pace.timeout)
+    is_expected_machine = report.machine == @machine.name
+    if is_first_answer and is_expected_machine and @failures > 0 {
+      say("{@machine.name}: answering again")
+    }
+
     next = @store.change((edit shop) => shop.hear(@machine.name, report, request, @pace.batch_size))
-    if report.machine != @machine.name {
+    if not is_expected_machine {
       fail Dropped { reason: "the machine at its address is {report.machine}" }
     }
+
+    // The first answer isn't enough, since a machine may give that and then go silent every time.
+    if not is_first_answer { @failures = 0 }
+    is_first_answer = false
 
     // After a wait, the machine is asked where it is before it's sent anything.
     if next is none {

@@ -166,3 +166,64 @@ test "a job that's canceled gets no further batch" {
       and last_line(spooler).starts_with("left: job 2 (rose) is waiting at stitch 0")
   })
 }
+
+test "a silent machine is retried with growing delays, and its job is then held" {
+  in_workshop(() => {
+    spooler = start_spooler("{workshop.one_machine} --timeout 5s")
+    start_rose(spooler)
+    change_machine(left, machine => machine.ignores = each("", "sew"))
+    wait(3m)
+    expect last_line(spooler).contains("HELD at stitch 3 of 7: the machine stopped answering")
+
+    // Each attempt lasts for the timeout.
+    times = Floor.machine(left).connected_at
+    delays = List.filled_by(6, i => (times[i + 2] - times[i + 1] - 5s + 500ms).seconds())
+    expect delays == [2, 4, 8, 16, 32, 60]
+
+    change_machine(left, machine => machine.ignores = none)
+    wait(5m)
+    expect sewn(1) == 3 and last_line(spooler) == "left: answering again"
+    enter(spooler, "retry 1")
+    thread(spooler, left, "red")
+    finish_rose(spooler)
+  })
+}
+
+test "a batch that was sewn before a long silence counts, and a retry doesn't wait" {
+  in_workshop(() => {
+    spooler = start_spooler("{workshop.one_machine} --timeout 5s")
+    start_rose(spooler)
+    change_machine(left, machine => machine.mishap = :hangs_up_after)
+    wait(3s)
+    change_machine(left, machine => machine.ignores = "")
+    wait(3m)
+    expect last_line(spooler).contains("HELD at stitch 3 of 7: the machine stopped answering")
+
+    change_machine(left, machine => machine.ignores = none)
+    enter(spooler, "retry 1")
+    expect last_line(spooler).ends_with("thread left green")
+    finish_rose(spooler)
+  })
+}
+
+test "a silent machine doesn't stop another, and takes no job" {
+  in_workshop(() => {
+    change_machine(right, machine => machine.ignores = "")
+    spooler = start_spooler(two_machines)
+    enter(spooler, "add rose\nadd rose")
+    thread(spooler, left, "red")
+    wait(6s)
+    thread(spooler, left, "green")
+    wait(3s)
+    expect sewn(1) == 7 and last_line(spooler).starts_with("left: job 2 (rose) is waiting")
+  })
+}
+
+test "a job waits for a machine that has been taken off the list" {
+  in_workshop(() => {
+    enter(start_spooler(), "add rose")
+    scenarios.kill()
+    spooler = start_spooler("--designs designs --state state")
+    expect last_line(spooler) == "left: not in the list of machines, so job 1 has to wait"
+  })
+}

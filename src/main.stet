@@ -44,6 +44,14 @@ fn read_machines() -> List<Machine> {
   })
 }
 
+fn warn_of_unlisted(machines: [Machine]) {
+  for job in Saved.get().jobs {
+    if not machines.any(machine => machine.name == job.machine) {
+      screen.say("{job.machine}: not in the list of machines, so job {job.order.id} has to wait")
+    }
+  }
+}
+
 // Runs the console and all the machines at once, until the console ends.
 fn spool(store: Store, options: Options, machines: [Machine]) -> Bool {
   pace = Pace { batch_size: options.batch, timeout: options.timeout }
@@ -64,6 +72,7 @@ fn serve(options: Options, machines: [Machine]) -> Bool {
   with Saved = store.load(), Turn = semaphore.Semaphore.new(1), Screen = screen.new() {
     screen.while_printing(() => {
       screen.show_shop(Saved.get())
+      warn_of_unlisted(machines)
       spool(store, options, machines)
     })
   }

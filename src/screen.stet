@@ -71,6 +71,7 @@ fn explain(reason: Hold) -> Text {
     :other_stitch(sewn) => "the machine is at stitch {sewn}"
     :batch_refused => "the machine didn't sew its last batch"
     :damaged_copy => "the spooler's copy of the design is damaged or can't be read"
+    :unreachable => "the machine stopped answering"
   }
 }
 

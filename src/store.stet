@@ -13,7 +13,7 @@ import ./screen
 import ./shop { Shop }
 
 // The shop as it was last saved.
-pub shared port Saved = Latest { get, set, has_work_for }
+pub shared port Saved = Latest { get, set, has_work_for, is_held }
 pub const changed = tasks.Notify.new()
 
 // A change waits for the disk, so changes take turns.
@@ -29,6 +29,8 @@ fn Latest.set(edit self, take shop: Shop) {
 }
 
 fn Latest.has_work_for(self, machine: Str) -> Bool { @shop.has_work_for(machine) }
+
+fn Latest.is_held(self, machine: Str) -> Bool { @shop.job_on(machine)?.status() is some(:held(_)) }
 
 pub type Store { folder: Path, lock: io.Lock }
 

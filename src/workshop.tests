@@ -21,12 +21,15 @@ pub type Mishap = hangs_up_before | hangs_up_after | stops_after_one_stitch | ga
 pub data FakeMachine {
   name: Text,
   mishap: Mishap? = none,
+  // It ignores the requests that start with this.
+  ignores: Text? = none,
   job: Text? = none,
   digest: Text = "",
   sewn: Int = 0,
   thread: Text = "",
   is_sewing: Bool = false,
   connections: Int = 0,
+  connected_at: List<Moment> = [],
 }
 
 pub shared port Floor = Workshop { machine, set, accept, load, sew, garments }
@@ -96,11 +99,14 @@ fn report(machine: FakeMachine) -> Text {
 
 fn serve(index: Int, connection: net.Conn) {
   number = Floor.accept(index)
+  now = Clock.now()
+  change_machine(index, machine => machine.connected_at.push(now))
   var lines = streams.LineReader.new(1000)
   while connection.next_line(edit lines) {
     while Floor.machine(index).is_sewing and tasks.sleep(100ms) is :woke {}
     if Floor.machine(index).connections != number { return }  // A newer one has replaced it.
     request = lines.line().utf8_lossy()
+    if Floor.machine(index).ignores is some(start) and request.starts_with(start) { continue }
     mishap = if request.starts_with("sew") { Floor.machine(index).mishap } else { none }
     if mishap is not none { change_machine(index, machine => machine.mishap = none) }
     if mishap is some(:hangs_up_before) { return }
