@@ -7,12 +7,16 @@ import io
 import json { Json }
 import semaphore
 import settings
+import sockets
 import tasks
 import ./console
 import ./job { BatchSize }
 import ./link { Machine, Pace }
 import ./screen { Screen }
 import ./store { OpenError, Saved, Store, Turn }
+
+// How long a shutdown may take to finish a save and print its last lines.
+const shutdown_grace = 10s
 
 // Feeds a queue of designs to embroidery machines. Type `help` once it's running.
 data Options {
@@ -81,13 +85,20 @@ fn serve(options: Options, machines: [Machine]) -> Bool {
 pub fn main() -> u8 {
   options = cli.read<Options>("spooler") catch e { return cli.report(e) }
   machines = read_machines() catch e { return io.report(2, "spooler: {e}") }
-  were_all_done = serve(options, machines) catch e {
+  (were_all_done, received) = sockets.until_signal(
+    [:int, :term, :hup],
+    shutdown_grace,
+    () => serve(options, machines),
+  ) catch e {
     return match e {
       OpenError(:in_use) => io.report(1, "spooler: another spooler is using {options.state}")
       OpenError(:damaged(why)) => io.report(1, "spooler: jobs.json is damaged: {why}")
       io.Error(why) => io.report(1, "spooler: {why}")
     }
   }
+
+  // Exiting with 0 would tell a script that all of its commands had been read.
+  if received is some(signal) { Signals.exit_with_signal(signal) }
 
   // A person has seen each refusal, but a script that queues designs has only the exit code.
   if were_all_done or Terminal.is_terminal(:input) { 0 } else { 3 }

@@ -56,7 +56,9 @@ test "a mistaken command is explained, and changes nothing" with scenarios {
 }
 
 test "whatever fails, a job is added whole or not at all" with scenarios {
-  with_designs(() => check_all_or_nothing(spooler, input: "add rose\n", reads: [spooler]))
+  // The read has a command line of its own, so that it isn't taken for the add and given its input.
+  show = "{spooler} --batch 1"
+  with_designs(() => check_all_or_nothing(spooler, input: "add rose\n", reads: [show]))
 }
 
 test "a second spooler is refused" with scenarios {

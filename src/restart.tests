@@ -1,0 +1,116 @@
+// Stops the spooler in every way, and starts it again. The machines in workshop.tests fail a test
+// at any stitch that's skipped, repeated or in the wrong thread.
+import server/scenarios { HostProcess, kill, power_loss, set_disk_fault, wait }
+import ./workshop {
+  Floor, Workshop, enter, in_workshop, last_line, left, names, rose_colors, sewn, start_spooler,
+  thread, two_machines,
+}
+
+with scenarios, Floor = Workshop.new()
+
+table Stop     | exit_code: Int? {
+  quit         | 0
+  end_of_input | 0
+  sigterm      | 143
+  sigint       | 130
+  sighup       | 129
+  killed       | none
+  power_cut    | none
+}
+
+fn stop(spooler: HostProcess, how: Stop) {
+  match how {
+    :quit => spooler.type_text("quit\n")
+    :end_of_input => spooler.close_input()
+    :sigterm => spooler.signal(:term)
+    :sigint => spooler.signal(:int)
+    :sighup => spooler.signal(:hup)
+    :killed => return kill()
+    :power_cut => return power_loss()
+  }
+
+  expect spooler.wait_for_exit(1s) == how.exit_code
+}
+
+test "sending stops at a shutdown, and the next start carries on up to the thread change" {
+  in_workshop(() => {
+    first = start_spooler()
+    enter(first, "add rose\nadd rose")
+    thread(first, left, "red")
+    (delay, stitches) = each((0s, 3), (3s, 5), (6s, 5))
+    wait(delay)
+    stop(first, each(Stop.all))
+    wait(1m)
+    expect sewn(1) == stitches
+
+    // The batches needn't be the same size as before.
+    second = start_spooler(workshop.one_machine.replace("--batch 3", "--batch 1"))
+    wait(1m)
+    expect sewn(1) == 5 and second.stdout().contains("thread left green")
+    thread(second, left, "green")
+    wait(5s)
+    expect sewn(1) == 7 and last_line(second).starts_with("left: job 2 (rose) is waiting")
+  })
+}
+
+test "a hold outlasts a restart" {
+  in_workshop(() => {
+    first = start_spooler()
+    enter(first, "add rose")
+    workshop.change_machine(left, machine => machine.sewn = 1)
+    thread(first, left, "red")
+    stop(first, :power_cut)
+
+    workshop.change_machine(left, machine => machine.sewn = 0)
+    second = start_spooler()
+    wait(1m)
+    expect sewn(1) == 0 and last_line(second).contains("HELD at stitch 0")
+  })
+}
+
+test "if progress can't be saved, nothing more is sent" {
+  in_workshop(() => {
+    first = start_spooler()
+    enter(first, "add rose")
+    thread(first, left, "red")
+    set_disk_fault(:full)
+    expect first.wait_for_exit(1m) == 1 and first.stderr().contains("jobs.json")
+    wait(1m)
+    expect sewn(1) == 3
+
+    set_disk_fault(:ok)
+    second = start_spooler()
+    wait(1m)
+    expect sewn(1) == 5 and last_line(second).ends_with("thread left green")
+  })
+}
+
+// Plays an operator who does only what the screen asks. A failed read of a design rightly holds
+// its job, so they retry that. They leave any other hold, which would fail the test.
+fn attend(spooler: HostProcess, rounds: Int) {
+  for _ in 0..rounds {
+    for index, name in names {
+      latest =
+        spooler.stdout().lines().last_where(line => line.starts_with("{name}: job")) else continue
+      if latest.cut_text("type: thread {name} ").1 is some(color) { thread(spooler, index, color) }
+      if latest.contains("can't be read") { enter(spooler, "retry {latest.words().list()[2]}") }
+    }
+
+    wait(2s)
+  }
+}
+
+test "whatever fails, every job is sewn exactly once" {
+  in_workshop(() => {
+    first = start_spooler(two_machines)
+    enter(first, "add rose\nadd rose\nadd rose")
+    simulate(() => attend(first, 6))
+    kill()
+
+    second = start_spooler(two_machines)
+    attend(second, 16)
+    enter(second, "status")
+    expect last_line(second) == "there are no jobs"
+    expect [1, 2, 3].all(job => sewn(job) == rose_colors.size)
+  })
+}
