@@ -63,6 +63,8 @@ type Reader {
   changes: List<ThreadChange> = [],
   has_ended: Bool = false,
 }
+  claim if @changes.is_empty() { @stitches.is_empty() } else { @changes[0].at == 0 }
+  claim if @has_ended { not @stitches.is_empty() }
 
 fn Reader.add(edit self, line: Line) {
   if @has_ended { fail Problem.after_end }

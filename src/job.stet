@@ -149,6 +149,16 @@ pub fn Job.hear(edit self, report: Report, asked: Request, batch_size: BatchSize
   claim if old @is_loaded { @is_loaded and result is not some(:load(_, _)) }
   claim if @stage is :held(_) { result is none }
 
+  // A machine that acknowledges all that it was sent isn't held.
+  claim if old @stage is not :held(_)
+      and report.machine == @machine
+      and report.checkpoint is some(at)
+      and at.job == @order.id
+      and at.digest == @order.outline.digest
+      and at.sewn == old @sent {
+    @stage is :active and @sewn == at.sewn
+  }
+
   // A job only waits if it needs the operator or is finished.
   claim if result is none { @status() is :needs_thread(_) | :held(_) | :finished }
 
@@ -173,7 +183,7 @@ pub fn Job.hear(edit self, report: Report, asked: Request, batch_size: BatchSize
 // Returns false unless the job is waiting for this color.
 pub fn Job.confirm_thread(edit self, color: Str) -> Bool {
   claim result == ((old self).status() is :needs_thread(needed) and needed == color)
-  claim if result { @status() is :sewing } else { self == old self }
+  claim if result { @status() is :sewing and @confirmed_at == @sewn } else { self == old self }
 
   :needs_thread(needed) = @status() else return false
   if needed != color { return false }

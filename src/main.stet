@@ -2,6 +2,8 @@
 //
 // Feeds a queue of designs to embroidery machines, and takes the operator's commands on standard
 // input.
+must only panic explicitly
+
 import cli
 import io
 import json { Json }

@@ -23,6 +23,7 @@ pub fn load_line(job: JobId, digest: Word) -> Text { "load {job} {digest}\n" }
 // follows, so a machine can refuse it if anything has changed since its report.
 pub fn sew_line(batch: Batch, stitches: [Stitch]) -> Text {
   var line = "sew {batch.start.job} {batch.start.digest} {batch.start.sewn}"
+  if not (batch.start.sewn <= batch.to <= stitches.size) { panic("a batch is within its design") }
   for stitch in stitches[batch.start.sewn..batch.to] { line.add(" {stitch.x},{stitch.y}") }
   line + "\n"
 }

@@ -26,6 +26,18 @@ pub type Shop {
   }
   claim every job in @jobs { job.order.id < @next_id }
   claim every order in @queue { order.id < @next_id }
+  // A job only leaves if it's canceled or finished, and it never moves to another machine.
+  claim every method except [cancel] {
+    every order in old @queue { @queue.has(order) or @jobs.any(job => job.order == order) }
+  }
+  claim every method except [cancel] {
+    every was in old @jobs {
+      was.sewn == was.order.outline.size
+        or @jobs.any(
+          job => job.order == was.order and job.machine == was.machine and job.sewn >= was.sewn
+        )
+    }
+  }
 
 pub Shop is Json
 
@@ -50,7 +62,7 @@ pub fn Shop.add(edit self, name: Str, outline: Outline) -> JobId {
   claim @queue == old @queue + [Order { id: result, name, outline }] and @jobs == old @jobs
 
   id = @next_id
-  @next_id += 1
+  @next_id = id.checked_add(1) else panic("no shop adds 2^63 jobs")
   @queue.push(Order { id, name, outline })
   id
 }
@@ -70,6 +82,9 @@ pub fn Shop.hear(
   asked: Request,
   batch_size: BatchSize,
 ) -> Request? {
+  // Nothing that one machine says changes another's job.
+  claim every job in old @jobs { job.machine == machine or @jobs.has(job) }
+
   // A finished job stays until now, so that it's saved and shown as finished first.
   if @find_job_on(machine) is some(at) and @jobs[at].status() is :finished { @jobs.remove(at) }
 
@@ -101,6 +116,8 @@ pub fn Shop.release(edit self, id: JobId) -> Bool {
 // Returns false if there's no such job.
 pub fn Shop.cancel(edit self, id: JobId) -> Bool {
   claim result == (old self).has(id) and not @has(id)
+  claim every order in old @queue { order.id == id or @queue.has(order) }
+  claim every job in old @jobs { job.order.id == id or @jobs.has(job) }
 
   if @find_job(id) is some(at) {
     @jobs.remove(at)

@@ -75,6 +75,10 @@ fn Store.remove_unused_copies(self, shop: Shop) {
 
 // A shutdown doesn't interrupt this, so an acknowledgement that has been read is always saved.
 pub fn Store.change<R: Owned>(self, apply: fn(edit Shop) -> R fails io.Error) -> R {
+  claim before Saved.set(shop) { last Store.save(_, saved) returned _ and saved == shop } except [
+    apply,
+  ]
+
   tasks.uncanceled(forever, () => semaphore.with_permit(Turn, () => {
     was = Saved.get()
     var now = copy was
