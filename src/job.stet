@@ -45,7 +45,7 @@ pub type Job {
   }
   claim every method { @order == old @order and @machine == old @machine }
   // Only a machine's report moves the checkpoint.
-  claim every method except [hear] { @sewn == old @sewn }
+  claim every method except [hear] { @sewn == old @sewn and @sent <= old @sent }
   // Only the operator confirms a thread or ends a hold.
   claim every method except [confirm_thread] {
     @confirmed_at is none or @confirmed_at == old @confirmed_at
@@ -128,6 +128,7 @@ pub fn Job.hear(edit self, report: Report, asked: Request, batch_size: BatchSize
 
   // No stitch is skipped or sewn twice: the checkpoint stays, or moves over the outstanding batch.
   claim @sewn == old @sewn or (@sewn == old @sent and report.checkpoint?.sewn == @sewn)
+  claim @sent <= old @sent or result is some(:sew(_))
 
   // No stitch is sent in the wrong thread.
   claim if result is some(:sew(batch)) {

@@ -17,6 +17,9 @@ import ./link { Machine, Pace }
 import ./screen { Screen }
 import ./store { OpenError, Saved, Store, Turn }
 
+// Every change goes through the function that saves it first.
+claim never uses Saved.set except [Store.change]
+
 // How long a shutdown may take to finish a save and print its last lines.
 const shutdown_grace = 10s
 

@@ -82,6 +82,18 @@ pub fn Shop.hear(
   asked: Request,
   batch_size: BatchSize,
 ) -> Request? {
+  // A batch is for this machine's own job, from where it says it is, and in a confirmed thread.
+  claim if result is some(:sew(batch)) {
+    report.machine == machine and report.checkpoint == batch.start and any job in old @jobs {
+      job.machine == machine
+        and job.order.id == batch.start.job
+        and job.order.outline.digest == batch.start.digest
+        and job.status() is not :held(_)
+        and job.confirmed_at is some(at)
+        and every change in job.order.outline.changes { not (at < change.at < batch.to) }
+    }
+  }
+
   // Nothing that one machine says changes another's job.
   claim every job in old @jobs { job.machine == machine or @jobs.has(job) }
 

@@ -75,6 +75,7 @@ fn Store.remove_unused_copies(self, shop: Shop) {
 
 // A shutdown doesn't interrupt this, so an acknowledgement that has been read is always saved.
 pub fn Store.change<R: Owned>(self, apply: fn(edit Shop) -> R fails io.Error) -> R {
+  // Nobody sees a change until it's on the disk.
   claim before Saved.set(shop) { last Store.save(_, saved) returned _ and saved == shop } except [
     apply,
   ]
