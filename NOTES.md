@@ -10,3 +10,16 @@
 4. No stitch after a thread change is sent until the operator has confirmed that thread, whatever happens to the connection or the spooler.
 5. A machine that's waiting, held or silent doesn't stop the others.
 6. On shutdown, sending stops. No job and no progress is lost, and no job goes to two machines.
+
+## Other rules
+- A job sews its design file as it was when it was added. Later edits don't reach it.
+- A job stays on its machine, even if that machine is down or taken off the list. To sew it elsewhere, cancel it and add it again.
+- A new job replaces whatever its machine had loaded, though nothing is sewn until its first thread is confirmed.
+- There's no way to accept a machine's own position after a disagreement. The operator winds it back to the stitch that the hold names, or cancels the job.
+- A confirmed thread stays confirmed through a dropped connection or a restart, so sewing resumes by itself. A hold clears the confirmation.
+- A job is also held if the spooler's copy of its design is damaged or can't be read.
+- A connection only ends a run of failures once the machine has answered twice on it. Failures after the eighth aren't printed, and the count starts again at a restart.
+- A shutdown doesn't wait for a batch that's being sewn. The next start asks the machine how far it got.
+- If a save fails, the spooler stops, and doesn't sew what it can't record. It refuses to start on a damaged state file, or on a state folder that another spooler is using.
+- Finished and canceled jobs aren't kept, and their numbers aren't used again.
+- With no `--machines`, the spooler only takes commands, so a script can fill the queue while no other spooler is running.
