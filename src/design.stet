@@ -22,6 +22,14 @@ pub data Outline is Json { digest: Word, size: Size, changes: List<ThreadChange>
 
 pub type Design { pub readonly outline: Outline, pub readonly stitches: List<Stitch> }
   claim @stitches.size == @outline.size
+  // No stitch has two colors.
+  claim are_in_order(@outline.changes)
+
+spec fn are_in_order(changes: [ThreadChange]) -> Bool {
+  every j in 0..changes.size {
+    every i in 0..j { changes[i].at < changes[j].at }
+  }
+}
 
 pub table Problem | message: Str {
   not_text        | "it isn't UTF-8 text"
@@ -64,6 +72,7 @@ type Reader {
   has_ended: Bool = false,
 }
   claim if @changes.is_empty() { @stitches.is_empty() } else { @changes[0].at == 0 }
+  claim are_in_order(@changes) and every change in @changes { change.at <= @stitches.size }
   claim if @has_ended { not @stitches.is_empty() }
 
 fn Reader.add(edit self, line: Line) {

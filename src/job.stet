@@ -58,7 +58,32 @@ pub Job is Json
 
 pub fn Job.new(order: Order, machine: Word) -> Job { Job { order, machine } }
 
+// Whether the design has this stitch in this color: some change to it comes at or before the
+// stitch, and no other comes between them.
+pub spec fn is_color_of(outline: Outline, stitch: Int, color: Str) -> Bool {
+  any change in outline.changes {
+    change.color == color
+      and change.at <= stitch
+      and every other in outline.changes { not (change.at < other.at <= stitch) }
+  }
+}
+
 pub fn Job.status(self) -> Status {
+  // The thread that's asked for is the next stitch's, even if that's partway through a color.
+  claim if result is :needs_thread(color) { is_color_of(@order.outline, @sewn, color) }
+
+  // Other claims are worded in terms of the status, so these say what each one means.
+  spec is_under_way = @stage is :active and @is_loaded
+  spec has_stitches_left = @sewn < @order.outline.size
+  claim match result {
+    :held(reason) => @stage == :held(reason)
+    :rechecking => @stage is :rechecking
+    :loading => @stage is :active and not @is_loaded
+    :needs_thread(_) => is_under_way and has_stitches_left and @confirmed_at is none
+    :sewing => is_under_way and has_stitches_left and @confirmed_at is not none
+    :finished => is_under_way and not has_stitches_left
+  }
+
   match @stage {
     :held(reason) => :held(reason)
     :rechecking => :rechecking
@@ -70,7 +95,9 @@ pub fn Job.status(self) -> Status {
 }
 
 fn color_at(outline: Outline, stitch: Size) -> Word {
-  change = outline.changes.last_where(change => change.at <= stitch)
+  claim is_color_of(outline, stitch, result)
+
+  change = outline.changes.filter(change => change.at <= stitch).max_by(change => change.at)
     else panic("the first change is at stitch 0")
   change.color
 }
@@ -185,6 +212,9 @@ pub fn Job.hear(edit self, report: Report, asked: Request, batch_size: BatchSize
 pub fn Job.confirm_thread(edit self, color: Str) -> Bool {
   claim result == ((old self).status() is :needs_thread(needed) and needed == color)
   claim if result { @status() is :sewing and @confirmed_at == @sewn } else { self == old self }
+
+  // The operator can't confirm any color but the next stitch's.
+  claim if result { is_color_of(@order.outline, @sewn, color) }
 
   :needs_thread(needed) = @status() else return false
   if needed != color { return false }

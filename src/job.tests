@@ -101,3 +101,31 @@ test "a hold lasts until it's released, the machine agrees and the thread is con
   expect job.confirm_thread("red")
   expect job.hear(at(3), :status, 3) == sew(3, 5)
 }
+
+test "a job that's retried partway through its second color asks for that color" {
+  var job = job_in_mid_batch()
+  expect job.hear(at(5), sew(3, 5), 1) is none and job.confirm_thread("green")
+  expect job.hear(at(5), :status, 1) == sew(5, 6)
+  expect job.hear(at(6), sew(5, 6), 1) == sew(6, 7)
+  job.hold(:unreachable)
+
+  expect job.release() and job.hear(at(6), :status, 1) is none
+  expect job.status() == :needs_thread("green") and not job.confirm_thread("red")
+}
+
+test "each stitch has the color of the latest change, even where a color comes back" {
+  changes: List<ThreadChange> = [
+    ThreadChange { at: 0, color: "red" },
+    ThreadChange { at: 2, color: "green" },
+    ThreadChange { at: 3, color: "red" },
+    ThreadChange { at: 5, color: "blue" },
+  ]
+  outline = Outline {
+    digest: "abc",
+    size: 7,
+    changes: each(changes, [changes[0]] + changes[1..].reversed()),
+  }
+
+  expect List.filled_by(7, stitch => color_at(outline, stitch)).join(" ")
+    == "red red green red red blue blue"
+}
