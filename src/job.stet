@@ -44,6 +44,7 @@ pub type Job {
     at <= @sewn and every change in @order.outline.changes { not (at < change.at <= @sewn) }
   }
   claim every method { @order == old @order and @machine == old @machine }
+  claim every method except [hear] { @is_loaded == old @is_loaded }
   // Only a machine's report moves the checkpoint.
   claim every method except [hear] { @sewn == old @sewn and @sent <= old @sent }
   // Only the operator confirms a thread or ends a hold.
@@ -52,6 +53,10 @@ pub type Job {
   }
   claim every method except [release] {
     if old @stage is :held(_) { @stage == old @stage }
+  }
+  // However a hold comes about, the thread has to be confirmed again.
+  claim every method {
+    if old @stage is not :held(_) and @stage is :held(_) { @confirmed_at is none }
   }
 
 pub Job is Json
@@ -139,6 +144,15 @@ fn Job.is_yet_to_load(self, report: Report, asked: Request) -> Bool {
   not @is_loaded and report.machine == @machine and not was_asked and not has_job
 }
 
+// Whether the job's own machine says that it's at this stitch of exactly this job's design.
+pub spec fn Job.is_reported_at(self, report: Report, stitch: Int) -> Bool {
+  report.machine == @machine
+    and report.checkpoint is some(at)
+    and at.job == @order.id
+    and at.digest == @order.outline.digest
+    and at.sewn == stitch
+}
+
 // Takes the machine's answer to `asked`, and returns what to send it next, if anything. This is the
 // only source of batches, so each one directly follows a report that agreed.
 pub fn Job.hear(edit self, report: Report, asked: Request, batch_size: BatchSize) -> Request? {
@@ -150,7 +164,7 @@ pub fn Job.hear(edit self, report: Report, asked: Request, batch_size: BatchSize
       and batch.start.digest == @order.outline.digest
       and batch.start.sewn == @sewn
       and batch.to == @sent
-      and @sewn < @sent
+      and @sewn < @sent <= @sewn + batch_size
   }
 
   // No stitch is skipped or sewn twice: the checkpoint stays, or moves over the outstanding batch.
@@ -165,26 +179,48 @@ pub fn Job.hear(edit self, report: Report, asked: Request, batch_size: BatchSize
   }
 
   // Once the design is loaded, any other report holds the job, and it's never loaded over.
-  claim if old @is_loaded
-      and not (report.machine == @machine
-        and report.checkpoint is some(at)
-        and at.job == @order.id
-        and at.digest == @order.outline.digest
-        and (at.sewn == old @sewn or at.sewn == old @sent)) {
-    @stage is :held(_) and @sewn == old @sewn
-  }
-
+  spec is_at_checkpoint = old @is_reported_at(report, @sewn)
+  spec is_at_batch_end = old @is_reported_at(report, @sent)
+  spec agrees = is_at_checkpoint or is_at_batch_end
+  claim if old @is_loaded and not agrees { @stage is :held(_) and @sewn == old @sewn }
   claim if old @is_loaded { @is_loaded and result is not some(:load(_, _)) }
   claim if @stage is :held(_) { result is none }
+  claim if old @stage is :held(_) { self == old self }
+
+  // Before that, it's only let off if it can still be asked to load the design.
+  claim if not agrees { @is_loaded == old @is_loaded }
+  claim if not agrees { @stage is :held(_) or result is some(:load(_, _)) }
+  claim if result is some(:load(job, digest)) {
+    job == @order.id
+      and digest == @order.outline.digest
+      and report.machine == @machine
+      and report.checkpoint?.job != job
+      and not (asked is :load(earlier, _) and earlier == job)
+  }
+
+  // A machine that answers a batch without having sewn all of it is held.
+  claim if old @is_loaded and asked is :sew(_) and not is_at_batch_end { @stage is :held(_) }
+
+  // Once the job's own machine has disagreed, winding it on to the batch's end won't be accepted.
+  // What another machine says shows nothing about that batch, which may well have been sewn.
+  claim if old @stage is not :held(_) and @stage is :held(_) {
+    @sent == if report.machine == @machine { old @sewn } else { old @sent }
+  }
 
   // A machine that acknowledges all that it was sent isn't held.
-  claim if old @stage is not :held(_)
-      and report.machine == @machine
-      and report.checkpoint is some(at)
-      and at.job == @order.id
-      and at.digest == @order.outline.digest
-      and at.sewn == old @sent {
-    @stage is :active and @sewn == at.sewn
+  claim if old @stage is not :held(_) and is_at_batch_end {
+    @stage is :active and @is_loaded and @sewn == old @sent
+  }
+
+  // Nor is one that reconnects at its checkpoint, since the batch may never have reached it.
+  claim if old @stage is not :held(_) and is_at_checkpoint and asked is :status {
+    @stage is :active and @is_loaded and @sewn == old @sewn
+  }
+
+  // A confirmed thread isn't asked for again until the next change, or a hold.
+  claim if @stage is :active
+      and every change in @order.outline.changes { not (old @sewn < change.at <= @sewn) } {
+    @confirmed_at == old @confirmed_at
   }
 
   // A job only waits if it needs the operator or is finished.
@@ -225,6 +261,10 @@ pub fn Job.confirm_thread(edit self, color: Str) -> Bool {
 // A job that's already held keeps its first reason.
 pub fn Job.hold(edit self, reason: Hold) {
   claim @stage is :held(_)
+  claim if old @stage is :held(_) { self == old self } else { @stage == :held(reason) }
+
+  // A batch that was sewn during a silence still counts when the job is retried.
+  claim if reason is :unreachable { @sent == old @sent }
 
   if @stage is :held(_) { return }
   @stage = :held(reason)
@@ -239,6 +279,9 @@ pub fn Job.hold(edit self, reason: Hold) {
 
 // Has the machine's next report checked again. Returns false if the job isn't held.
 pub fn Job.release(edit self) -> Bool {
+  claim result == (old @stage is :held(_))
+  claim self == if result { Job { ..old self, stage: :rechecking } } else { old self }
+
   if @stage is not :held(_) { return false }
   @stage = :rechecking
   true

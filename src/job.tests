@@ -129,3 +129,22 @@ test "each stitch has the color of the latest change, even where a color comes b
   expect List.filled_by(7, stitch => color_at(outline, stitch)).join(" ")
     == "red red green red red blue blue"
 }
+
+test "a batch that was sewn still counts after a hold that says nothing about it" {
+  var job = job_in_mid_batch()
+  if each(true, false) {
+    expect job.hear(at(0, machine: "right"), :status, 3) is none
+  } else {
+    job.hold(:unreachable)
+  }
+
+  expect job.release() and job.hear(at(5), :status, 3) is none
+  expect job.status() == :needs_thread("green")
+}
+
+test "a held job keeps its first reason" {
+  var job = job_in_mid_batch()
+  _ = job.hear(at(4), :status, 3)
+  job.hold(:unreachable)
+  expect job.status() == :held(:other_stitch(4))
+}

@@ -73,7 +73,8 @@ test "a connection that drops just before a thread change doesn't skip it" {
   in_workshop(() => {
     spooler = start_spooler()
     start_rose(spooler)
-    mishap: Mishap = each(:hangs_up_before, :hangs_up_after, :garbles_answer)
+    mishap: Mishap =
+      each(:hangs_up_before, :hangs_up_after, :hangs_up_in_mid_answer, :garbles_answer)
     change_machine(left, machine => machine.mishap = mishap)
     finish_rose(spooler)
     expect Floor.machine(left).connections == 2
@@ -95,6 +96,40 @@ test "a machine that stops inside a batch is held, however often it's retried" {
 
     enter(spooler, "cancel 1\nadd rose")
     expect last_line(spooler).starts_with("left: job 2 (rose) is waiting at stitch 0")
+  })
+}
+
+test "a machine that answers a batch without sewing it is held" {
+  in_workshop(() => {
+    spooler = start_spooler()
+    start_rose(spooler)
+    change_machine(left, machine => machine.mishap = :refuses_batch)
+    wait(1m)
+    expect sewn(1) == 3
+      and last_line(spooler)
+        .contains("HELD at stitch 3 of 7: the machine didn't sew its last batch")
+
+    enter(spooler, "retry 1")
+    thread(spooler, left, "red")
+    finish_rose(spooler)
+  })
+}
+
+test "a batch that was sewn before another machine took the address still counts" {
+  in_workshop(() => {
+    spooler = start_spooler()
+    start_rose(spooler)
+    change_machine(left, machine => machine.mishap = :hangs_up_after)
+    wait(3s)
+    change_machine(left, machine => machine.name = "right")
+    wait(10s)
+    expect sewn(1) == 5
+      and spooler.stdout().contains("HELD at stitch 3 of 7: the machine at its address is right")
+
+    change_machine(left, machine => machine.name = "left")
+    enter(spooler, "retry 1")
+    expect last_line(spooler).ends_with("thread left green")
+    finish_rose(spooler)
   })
 }
 

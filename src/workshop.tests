@@ -16,7 +16,13 @@ pub const right = 1
 pub const stitch_time = 1s
 
 // What a machine does with its next batch.
-pub type Mishap = hangs_up_before | hangs_up_after | stops_after_one_stitch | garbles_answer
+pub type Mishap =
+  | hangs_up_before
+  | hangs_up_after
+  | hangs_up_in_mid_answer
+  | stops_after_one_stitch
+  | refuses_batch
+  | garbles_answer
 
 pub data FakeMachine {
   name: Text,
@@ -114,8 +120,11 @@ fn serve(index: Int, connection: net.Conn) {
       return obey(index, request.words().list()[..5].join(" "))
     }
 
-    obey(index, request)
+    if mishap is not some(:refuses_batch) { obey(index, request) }
     if mishap is some(:hangs_up_after) { return }
+
+    // What's left could pass for a report, if the line weren't checked for its end.
+    if mishap is some(:hangs_up_in_mid_answer) { return connection.add("{names[index]} idle") }
     if mishap is some(:garbles_answer) { connection.add("? ") }
     connection.add(report(Floor.machine(index)))
   }
