@@ -1,7 +1,7 @@
 // The queue, and the jobs that are on machines. This is all that's saved, apart from the designs.
 import json { Json }
 import ./design { Outline, Word }
-import ./job { BatchSize, Hold, Job, Order }
+import ./job { BatchSize, Hold, Job, Order, is_color_of }
 import ./protocol { JobId, Report, Request }
 
 pub type Shop {
@@ -38,6 +38,28 @@ pub type Shop {
         )
     }
   }
+  // Only a machine's report moves a checkpoint.
+  claim every method except [hear] {
+    every job in @jobs {
+      (old @jobs).any(
+        was => was.order == job.order and was.sewn == job.sewn and was.sent >= job.sent
+      )
+    }
+  }
+  // A job's number is never used again.
+  claim every method { @next_id >= old @next_id }
+  // Only the operator confirms a thread, or does anything to a held job.
+  claim every method except [confirm_thread] {
+    every job in @jobs {
+      job.confirmed_at is none
+        or (old @jobs).any(was => was.order == job.order and was.confirmed_at == job.confirmed_at)
+    }
+  }
+  claim every method except [release, cancel] {
+    every was in old @jobs {
+      if was.status() is :held(_) { @jobs.has(was) }
+    }
+  }
 
 pub Shop is Json
 
@@ -59,6 +81,7 @@ fn Shop.find_job(self, id: JobId) -> Size? { @jobs.find_where(job => job.order.i
 
 pub fn Shop.add(edit self, name: Str, outline: Outline) -> JobId {
   claim not (old self).has(result)
+  claim result >= old @next_id
   claim @queue == old @queue + [Order { id: result, name, outline }] and @jobs == old @jobs
 
   id = @next_id
@@ -69,6 +92,12 @@ pub fn Shop.add(edit self, name: Str, outline: Outline) -> JobId {
 
 // Whether a report from this machine would move anything on.
 pub fn Shop.has_work_for(self, machine: Str) -> Bool {
+  claim every job in @jobs {
+    if job.machine == machine { result == (job.status() is not :needs_thread(_) | :held(_)) }
+  }
+
+  claim if @jobs.all(job => job.machine != machine) { result == (@queue.size > 0) }
+
   job = @job_on(machine) else return not @queue.is_empty()
   job.status() is not :needs_thread(_) | :held(_)
 }
@@ -94,6 +123,54 @@ pub fn Shop.hear(
     }
   }
 
+  // The shop records each request, so that it's saved before it's sent.
+  claim if result is some(:sew(batch)) {
+    any job in @jobs {
+      job.order.id == batch.start.job and job.sewn == batch.start.sewn and job.sent == batch.to
+    }
+  }
+
+  claim if result is some(:load(id, digest)) {
+    report.machine == machine and any job in @jobs {
+      job.machine == machine
+        and job.order.id == id
+        and job.order.outline.digest == digest
+        and not job.is_loaded
+    }
+  }
+
+  // The checkpoint only moves to where the machine says that it is, and a disagreement is held.
+  claim every was in old @jobs {
+    if was.machine == machine and was.is_loaded and was.status() is not :finished {
+      any job in @jobs {
+        job.order == was.order
+          and if was.status() is :held(_) {
+            job == was
+          } else if was.is_reported_at(report, was.sent) {
+            job.sewn == was.sent and job.status() is not :held(_)
+          } else {
+            job.sewn == was.sewn
+              and (was.is_reported_at(report, was.sewn) or job.status() is :held(_))
+          }
+      }
+    }
+  }
+
+  // A free machine takes the oldest order, and a machine only waits if its job can't go on.
+  spec is_free = old @jobs.all(job => job.machine != machine or job.status() is :finished)
+  claim if is_free and report.machine == machine and (old @queue).size > 0 {
+    @queue == (old @queue)[1..]
+      and @jobs.any(job => job.machine == machine and job.order == (old @queue)[0])
+  } else {
+    @queue == old @queue
+  }
+
+  claim every job in @jobs {
+    if job.machine == machine and result is none {
+      job.status() is :needs_thread(_) | :held(_) | :finished
+    }
+  }
+
   // Nothing that one machine says changes another's job.
   claim every job in old @jobs { job.machine == machine or @jobs.has(job) }
 
@@ -108,19 +185,52 @@ pub fn Shop.hear(
   @jobs[at].hear(report, asked, batch_size)
 }
 
+// Whether the two shops are the same, but for the state of the jobs on machines.
+spec fn has_same_orders(was: Shop, now: Shop) -> Bool {
+  now.next_id == was.next_id and now.queue == was.queue and now.jobs.size == was.jobs.size
+}
+
 // Returns false unless this machine's job is waiting for this color.
 pub fn Shop.confirm_thread(edit self, machine: Str, color: Str) -> Bool {
+  claim result == any job in old @jobs {
+    job.machine == machine and job.status() is :needs_thread(needed) and needed == color
+  }
+
+  // It only changes that machine's job, and only if this is the color of the job's next stitch.
+  claim has_same_orders(old self, self) and every i, was in old @jobs {
+    if result and was.machine == machine {
+      is_color_of(was.order.outline, was.sewn, color)
+        and @jobs[i].confirmed_at == was.sewn
+        and @jobs[i].status() is :sewing
+    } else {
+      @jobs[i] == was
+    }
+  }
+
   at = @find_job_on(machine) else return false
   @jobs[at].confirm_thread(color)
 }
 
 // Does nothing if the job has finished or been canceled.
 pub fn Shop.hold(edit self, id: JobId, reason: Hold) {
+  claim has_same_orders(old self, self) and every i, was in old @jobs {
+    if was.order.id == id and was.status() is not :finished | :held(_) {
+      @jobs[i].status() == :held(reason) and @jobs[i].confirmed_at is none
+    } else {
+      @jobs[i] == was
+    }
+  }
+
   if @find_job(id) is some(at) and @jobs[at].status() is not :finished { @jobs[at].hold(reason) }
 }
 
 // Returns false unless that job is held.
 pub fn Shop.release(edit self, id: JobId) -> Bool {
+  claim result == any job in old @jobs { job.order.id == id and job.status() is :held(_) }
+  claim has_same_orders(old self, self) and every i, was in old @jobs {
+    if result and was.order.id == id { @jobs[i].status() is :rechecking } else { @jobs[i] == was }
+  }
+
   at = @find_job(id) else return false
   @jobs[at].release()
 }

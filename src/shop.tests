@@ -64,3 +64,20 @@ test "a saved shop that breaks the rules isn't read" {
   expect json.try_decode<Shop>(saved.replace(`"id":2`, `"id":1`)) is none
   expect json.try_decode<Shop>(saved.replace(`"sewn":0`, `"sewn":1`)) is none
 }
+
+test "a thread, a hold and a retry only reach the job that they name" {
+  var shop = shop_with_orders(2)
+  for (machine, job) in [("left", 1), ("right", 2)] {
+    _ = shop.hear_idle(machine)
+    _ = shop.hear_at(machine, job, 0)
+  }
+
+  // Both are waiting for red.
+  expect shop.confirm_thread("right", "red")
+  expect shop.jobs.map(job => job.status()) == [:needs_thread("red"), :sewing]
+  shop.hold(2, :unreachable)
+  expect shop.jobs.map(job => job.status()) == [:needs_thread("red"), :held(:unreachable)]
+  shop.hold(1, :no_design)
+  expect shop.release(2)
+  expect shop.jobs.map(job => job.status()) == [:held(:no_design), :rechecking]
+}
