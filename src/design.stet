@@ -96,9 +96,40 @@ fn Reader.add(edit self, line: Line) {
   }
 }
 
+// The stitches that these lines give, in order.
+spec fn stitches_in(lines: [[u8]]) -> [Stitch] {
+  last = lines.last() else return []
+  earlier = stitches_in(lines[..lines.size - 1])
+  if parse_line(last) returns some(:stitch(stitch)) { earlier + [stitch] } else { earlier }
+}
+
+// Whether `changes` has one change for each `thread` line, at the stitch that follows it.
+spec fn are_changes_in(lines: [[u8]], changes: [ThreadChange]) -> Bool {
+  last = lines.last() else return changes.size == 0
+  earlier = lines[..lines.size - 1]
+  if parse_line(last) returns some(:thread(color)) {
+    changes.last() is some(change)
+      and change.color == color
+      and change.at == stitches_in(earlier).size
+      and are_changes_in(earlier, changes[..changes.size - 1])
+  } else {
+    are_changes_in(earlier, changes)
+  }
+}
+
 pub fn parse(file: [u8]) -> Design {
+  // No stitch or thread change is lost, added or moved, and the digest is of the same file.
+  spec lines = file.trim_end().split('\n').remaining()
+  claim if succeeds { result.stitches == stitches_in(lines) }
+  claim if succeeds { are_changes_in(lines, result.outline.changes) }
+  claim if succeeds { result.outline.digest == codec.hex(sha256.sha256(file)) }
+
   var reader = Reader {}, line_number = 0
   for bytes in file.trim_end().split('\n') {
+    invariant 0 <= line_number <= lines.size and _rest.remaining() == lines[line_number..]
+    invariant reader.stitches == stitches_in(lines[..line_number])
+    invariant are_changes_in(lines[..line_number], reader.changes)
+
     line_number += 1
     {
       if parse_line(bytes) is some(line) { reader.add(line) }

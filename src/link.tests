@@ -2,7 +2,7 @@
 import server/scenarios { HostProcess, read_file, wait, write_file }
 import ./workshop {
   Floor, Mishap, Workshop, change_machine, sewn, enter, in_workshop, last_line, left, right, rose,
-  start_spooler, thread, two_machines,
+  start_spooler, thread, tulip, two_machines,
 }
 
 with scenarios, Floor = Workshop.new()
@@ -66,6 +66,53 @@ test "while one machine waits for its thread, the other works through the queue"
     thread(spooler, left, "green")
     wait(5s)
     expect Floor.garments().values() == [7, 7, 7]
+  })
+}
+
+// Confirms each of these threads in turn, and leaves time for its stitches.
+fn sew_colors(spooler: HostProcess, colors: [Str]) {
+  for color in colors {
+    prompt = spooler.stdout().lines().last_where(line => line.starts_with("left: ")) else ""
+    expect prompt.ends_with("thread left {color}")
+    thread(spooler, left, color)
+    wait(6s)
+  }
+}
+
+test "one machine sews different designs in turn, even from a file of the same name" {
+  in_workshop(() => {
+    spooler = start_spooler()
+    enter(spooler, "add rose\nadd tulip\nadd rose")
+    write_file("designs/rose", tulip)
+    enter(spooler, "add rose")
+    for job, design in [rose, tulip, rose, tulip] {
+      expect Floor.machine(left).digest == workshop.digest_of(design)
+      if design == rose {
+        sew_colors(spooler, ["red", "green"])
+      } else {
+        sew_colors(spooler, ["blue", "gold", "blue"])
+      }
+
+      expect sewn(job + 1) == 7
+    }
+
+    expect last_line(spooler) == "left: job 4 (rose) is finished"
+  })
+}
+
+test "a job that's retried partway through its second color asks for that thread" {
+  in_workshop(() => {
+    spooler = start_spooler()
+    enter(spooler, "add tulip")
+    sew_colors(spooler, ["blue"])
+    thread(spooler, left, "gold")
+    change_machine(left, machine => machine.mishap = :refuses_batch)
+    wait(6s)
+    enter(spooler, "retry 1")
+    expect last_line(spooler)
+      == "left: job 1 (tulip) is waiting at stitch 4 of 7. Thread gold, and type: thread left gold"
+    sew_colors(spooler, ["gold", "blue"])
+    expect sewn(1) == 7
   })
 }
 

@@ -22,6 +22,13 @@ pub fn load_line(job: JobId, digest: Word) -> Text { "load {job} {digest}\n" }
 // A batch is one line, so a machine can tell if it was cut short. It names the checkpoint that it
 // follows, so a machine can refuse it if anything has changed since its report.
 pub fn sew_line(batch: Batch, stitches: [Stitch]) -> Text {
+  // The line has each of the batch's stitches once, in order, and no others.
+  spec start = batch.start
+  claim result.bytes
+    == "sew {start.job} {start.digest} {start.sewn}".bytes
+      + stitches[start.sewn..batch.to].flat_map(stitch => " {stitch.x},{stitch.y}".bytes)
+      + "\n".bytes
+
   var line = "sew {batch.start.job} {batch.start.digest} {batch.start.sewn}"
   if not (batch.start.sewn <= batch.to <= stitches.size) { panic("a batch is within its design") }
   for stitch in stitches[batch.start.sewn..batch.to] { line.add(" {stitch.x},{stitch.y}") }

@@ -1,14 +1,28 @@
 // Plays the machines, from the README's account of the protocol. They obey whatever they're sent,
 // and fail the test at any stitch that would spoil a garment.
+import codec
 import net
+import sha256
 import streams
 import tasks
 import server/scenarios { HostProcess, start_command, wait }
 import ./main
 
-// Stitch n of each design is at (n, 0), so a machine can tell if one is skipped or repeated.
+// Stitch n is at (n, 0) in the rose and (n, 1) in the tulip, so a machine can tell if one is
+// skipped, repeated or from the wrong design.
 pub const rose = "thread red\n0 0\n1 0\n2 0\n3 0\n4 0\nthread green\n5 0\n6 0\nend\n"
 pub const rose_colors: List<Text> = ["red", "red", "red", "red", "red", "green", "green"]
+pub const tulip = "thread blue\n0 1\nthread gold\n1 1\n2 1\n3 1\n4 1\n5 1\nthread blue\n6 1\nend\n"
+const tulip_colors: List<Text> = ["blue", "gold", "gold", "gold", "gold", "gold", "blue"]
+
+pub fn digest_of(design: Str) -> Text { codec.hex(sha256.sha256(design)) }
+
+// Returns stitch n of the design that has this digest, and its color.
+fn expected_stitch(digest: Str, n: Int) -> (Text, Text) {
+  if digest == digest_of(tulip) { return ("{n},1", tulip_colors[n]) }
+  expect digest == digest_of(rose)
+  ("{n},0", rose_colors[n])
+}
 
 pub const names: List<Text> = ["left", "right"]
 pub const left = 0
@@ -67,8 +81,9 @@ fn Workshop.sew(edit self, index: Int, job: Str, digest: Str, stitch: Str) {
   edit machine = @machines[index]
   expect machine.job == job and machine.digest == digest
   edit on_garment = @garments.get_or_insert(job, 0)
-  expect stitch == "{on_garment},0" and machine.sewn == on_garment
-  expect machine.thread == rose_colors[on_garment]
+  (place, color) = expected_stitch(digest, on_garment)
+  expect stitch == place and machine.sewn == on_garment
+  expect machine.thread == color
   on_garment += 1
   machine.sewn += 1
 }
@@ -146,7 +161,12 @@ pub const two_machines = "--designs designs --state state --batch 3 --machines t
 pub fn in_workshop(scene: fn()) {
   one = "\{\"machines\": [{left_json}]}"
   two = "\{\"machines\": [{left_json}, {right_json}]}"
-  files: [(Str, [u8])] = [("designs/rose", rose), ("one.json", one), ("two.json", two)]
+  files: [(Str, [u8])] = [
+    ("designs/rose", rose),
+    ("designs/tulip", tulip),
+    ("one.json", one),
+    ("two.json", two),
+  ]
   scenarios.run(main.main, autostart: false, files: files, beside: run_machines, scene)
 }
 
