@@ -9,6 +9,7 @@ import ./design { Design, Word }
 import ./job { BatchSize }
 import ./protocol { Batch, Report, Request }
 import ./screen { say }
+import ./shop { Shop }
 import ./store { Saved, Store }
 
 // How often a machine that has nothing to do is asked for a report.
@@ -48,6 +49,11 @@ pub fn run(store: Store, machine: Machine, pace: Pace) {
 }
 
 fn Link.back_off(edit self, reason: Str) {
+  // A machine's silence never holds another machine's job.
+  claim before Shop.hold(shop, id, _) {
+    shop.jobs.any(job => job.order.id == id and job.machine == (old @machine).name)
+  }
+
   name = @machine.name
   @failures += 1
   delay = backoff.delay_after(@failures, first_retry_delay, max_retry_delay)
@@ -71,6 +77,45 @@ fn Link.back_off(edit self, reason: Str) {
 }
 
 fn Link.connect_and_feed(edit self) {
+  claim before net.connect(host, port) {
+    host == (old @machine).host and port == (old @machine).port
+  }
+
+  // The shop is told just what this machine was asked and what it answered, and only once.
+  claim before Shop.hear(_, machine, report, asked, batch_size) {
+    machine == (old @machine).name
+      and batch_size == (old @pace).batch_size
+      and last ask returned answer
+      and answer == report
+      and last Link.line_for(_, request) returned some(_)
+      and request == asked
+      and after Shop.hear returned _ { ask returned _ }
+  }
+
+  // Anything but `status` is what the shop last returned, and is only sent once.
+  claim before Link.line_for(_, request) {
+    request is :status
+      or (last Shop.hear returned some(next)
+        and next == request
+        and after ask returned _ { Shop.hear returned _ })
+  }
+
+  // By then, the shop that returned it has been saved, unless it was no different from the saved
+  // one.
+  claim before Link.line_for(_, request) {
+    request is :status
+      or (last Shop.hear(now) returned _
+        and ((last Store.save(_, saved) returned _ and saved == now)
+          or (last Saved.get returned was and was == now)))
+  }
+
+  // What goes out is that request's line.
+  claim before ask(_, _, line, _) {
+    last Link.line_for returned some(made)
+      and made == line
+      and after ask returned _ { Link.line_for returned _ }
+  }
+
   connection = net.connect(@machine.host, @machine.port) catch e { fail Dropped { reason: "{e}" } }
 
   var lines = streams.LineReader.new_fail_fast(max_report_bytes)
@@ -111,6 +156,11 @@ fn ask(
   line: Str,
   timeout: Duration,
 ) -> Report {
+  claim before net.Conn.add(_, bytes) { bytes == line.bytes and net.Conn.add never called }
+  claim if succeeds {
+    net.Conn.add returned _ and last protocol.parse_report returned some(result)
+  }
+
   has_answer = tasks.limit_waits(timeout, () => {
     connection.add(line)
     connection.next_line(edit lines)
@@ -124,6 +174,15 @@ fn ask(
 
 // Returns none if a batch can't be sent after all.
 fn Link.line_for(edit self, request: Request) -> Text? {
+  claim if succeeds {
+    match request {
+      :status => result == "status\n"
+      :load(job, digest) => result == "load {job} {digest}\n"
+      :sew(batch) =>
+        last Link.line_for_batch(_, made_for) returned line and made_for == batch and line == result
+    }
+  }
+
   match request {
     :status => protocol.status_line
     :load(job, digest) => protocol.load_line(job, digest)
@@ -132,6 +191,17 @@ fn Link.line_for(edit self, request: Request) -> Text? {
 }
 
 fn Link.line_for_batch(edit self, batch: Batch) -> Text? {
+  // The stitches come from the design that the batch names, whichever one was cached before.
+  claim if succeeds and result is some(line) {
+    @design is some(design)
+      and design.outline.digest == batch.start.digest
+      and last protocol.sew_line(made_for, stitches) returned made
+      and (made_for, made) == (batch, line)
+      and stitches == design.stitches
+  }
+
+  claim before Shop.hold(_, held, _) { held == batch.start.job }
+
   id = batch.start.job
   if @design?.outline.digest != batch.start.digest { @design = @store.read_copy(id) }
 
@@ -140,7 +210,9 @@ fn Link.line_for_batch(edit self, batch: Batch) -> Text? {
   shop = Saved.get()
   job = try shop.job_on(@machine.name)
 
-  if @design is some(design) and design.outline == job.order.outline {
+  if @design is some(design)
+      and design.outline == job.order.outline
+      and design.outline.digest == batch.start.digest {
     return protocol.sew_line(batch, design.stitches)
   }
 

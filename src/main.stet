@@ -7,6 +7,7 @@ must only panic explicitly
 import cli
 import io
 import json { Json }
+import net
 import semaphore
 import settings
 import sockets
@@ -15,10 +16,16 @@ import ./console
 import ./job { BatchSize }
 import ./link { Machine, Pace }
 import ./screen { Screen }
+import ./shop { Shop }
 import ./store { OpenError, Saved, Store, Turn }
 
 // Every change goes through the function that saves it first.
 claim never uses Saved.set except [Store.change]
+
+// Machines are only spoken to by the function whose claims say what may be sent.
+claim never uses network except [net.connect, link.ask]
+claim never uses link.ask except [link.Link.connect_and_feed]
+claim never uses Shop.hear except [link.Link.connect_and_feed]
 
 // How long a shutdown may take to finish a save and print its last lines.
 const shutdown_grace = 10s
