@@ -76,6 +76,17 @@ fn Link.back_off(edit self, reason: Str) {
   _ = store.changed.wait_until(delay, () => was_held and not Saved.is_held(name))
 }
 
+// This yields, since a signal or a `quit` isn't noticed until other tasks have run, and none does
+// while a large design is being parsed.
+fn is_shutting_down() -> Bool { not tasks.yield_now() }
+
+// A report that changed nothing needs no save.
+spec fn is_last_report_saved() -> Bool {
+  last Shop.hear(now) returned _
+    and ((last Store.save(_, saved) returned _ and saved == now)
+      or (last Saved.get returned was and was == now))
+}
+
 fn Link.connect_and_feed(edit self) {
   claim before net.connect(host, port) {
     host == (old @machine).host and port == (old @machine).port
@@ -100,14 +111,8 @@ fn Link.connect_and_feed(edit self) {
         and after ask returned _ { Shop.hear returned _ })
   }
 
-  // By then, the shop that returned it has been saved, unless it was no different from the saved
-  // one.
-  claim before Link.line_for(_, request) {
-    request is :status
-      or (last Shop.hear(now) returned _
-        and ((last Store.save(_, saved) returned _ and saved == now)
-          or (last Saved.get returned was and was == now)))
-  }
+  // By then, the shop that returned it is on the disk.
+  claim before Link.line_for(_, request) { request is :status or is_last_report_saved() }
 
   // What goes out is that request's line.
   claim before ask(_, _, line, _) {
@@ -116,11 +121,20 @@ fn Link.connect_and_feed(edit self) {
       and after ask returned _ { Link.line_for returned _ }
   }
 
+  // Nothing is sent without checking for a shutdown after the last save and the last read.
+  claim before ask(_, _, _, _) {
+    last is_shutting_down returned false
+      and after Shop.hear returned _ { is_shutting_down returned false }
+      and after Store.read_copy returned _ { is_shutting_down returned false }
+  }
+
   connection = net.connect(@machine.host, @machine.port) catch e { fail Dropped { reason: "{e}" } }
 
   var lines = streams.LineReader.new_fail_fast(max_report_bytes)
   var request = Request.status, is_first_answer = true
-  while not tasks.is_canceled() {
+  while not is_shutting_down() {
+    invariant request is :status or is_last_report_saved()
+
     line = @line_for(request) else {
       request = :status
       continue
@@ -200,13 +214,18 @@ fn Link.line_for_batch(edit self, batch: Batch) -> Text? {
       and stitches == design.stitches
   }
 
-  claim before Shop.hold(_, held, _) { held == batch.start.job }
+  // A read that a shutdown cut short isn't taken for a damaged copy.
+  claim before Shop.hold(_, held, _) {
+    held == batch.start.job
+      and last is_shutting_down returned false
+      and after Store.read_copy returned _ { is_shutting_down returned false }
+  }
 
   id = batch.start.job
   if @design?.outline.digest != batch.start.digest { @design = @store.read_copy(id) }
 
   // A shutdown may have cut that read short, or the operator may have canceled the job during it.
-  if tasks.is_canceled() { return none }
+  if is_shutting_down() { return none }
   shop = Saved.get()
   job = try shop.job_on(@machine.name)
 

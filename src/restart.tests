@@ -18,18 +18,21 @@ table Stop     | exit_code: Int? {
   power_cut    | none
 }
 
-fn stop(spooler: HostProcess, how: Stop) {
+fn ask_to_stop(spooler: HostProcess, how: Stop) {
   match how {
     :quit => spooler.type_text("quit\n")
     :end_of_input => spooler.close_input()
     :sigterm => spooler.signal(:term)
     :sigint => spooler.signal(:int)
     :sighup => spooler.signal(:hup)
-    :killed => return kill()
-    :power_cut => return power_loss()
+    :killed => kill()
+    :power_cut => power_loss()
   }
+}
 
-  expect spooler.wait_for_exit(1s) == how.exit_code
+fn stop(spooler: HostProcess, how: Stop) {
+  ask_to_stop(spooler, how)
+  if how.exit_code is not none { expect spooler.wait_for_exit(1s) == how.exit_code }
 }
 
 test "sending stops at a shutdown, and the next start carries on up to the thread change" {
@@ -50,6 +53,43 @@ test "sending stops at a shutdown, and the next start carries on up to the threa
     thread(second, left, "green")
     wait(5s)
     expect sewn(1) == 7 and last_line(second).starts_with("left: job 2 (rose) is waiting")
+  })
+}
+
+test "a shutdown while a design is being read sends no batch, and doesn't hold the job" {
+  in_workshop(() => {
+    first = start_spooler()
+    enter(first, "add rose")
+    set_disk_fault(:stalled("state/job-1.copy"))
+    thread(first, left, "red")
+    how: Stop = each(:quit, :end_of_input, :sigterm)
+    ask_to_stop(first, how)
+    wait(1s)
+    set_disk_fault(:ok)
+    expect first.wait_for_exit(1s) == how.exit_code
+    wait(1m)
+    expect sewn(1) == 0 and not first.stdout().contains("HELD")
+
+    second = start_spooler()
+    wait(1m)
+    expect sewn(1) == 5 and last_line(second).ends_with("thread left green")
+  })
+}
+
+test "a shutdown while an acknowledgement is being saved keeps it, and sends no more" {
+  in_workshop(() => {
+    first = start_spooler()
+    enter(first, "add rose")
+    thread(first, left, "red")
+    set_disk_fault(:slow(1s))
+    wait(3s)
+    how: Stop = each(:quit, :sigterm)
+    ask_to_stop(first, how)
+    expect first.wait_for_exit(5s) == how.exit_code
+    set_disk_fault(:ok)
+    wait(1m)
+    expect sewn(1) == 3
+    expect start_spooler("--designs designs --state state").stdout().contains("at stitch 3 of 7")
   })
 }
 
