@@ -50,6 +50,8 @@ pub data FakeMachine {
   is_sewing: Bool = false,
   connections: Int = 0,
   connected_at: List<Moment> = [],
+  // Each request that it has been sent, and when.
+  requests: List<(Text, Moment)> = [],
 }
 
 pub shared port Floor = Workshop { machine, set, accept, load, sew, garments }
@@ -94,6 +96,9 @@ pub fn change_machine(index: Int, change: nonblocking fn(edit FakeMachine)) {
   Floor.set(index, machine)
 }
 
+// The machine hangs up at its next request.
+pub fn drop_connection(index: Int) { change_machine(index, machine => machine.connections += 1) }
+
 fn obey(index: Int, request: Str) {
   words = request.words().list()
   match words {
@@ -127,6 +132,8 @@ fn serve(index: Int, connection: net.Conn) {
     while Floor.machine(index).is_sewing and tasks.sleep(100ms) is :woke {}
     if Floor.machine(index).connections != number { return }  // A newer one has replaced it.
     request = lines.line().utf8_lossy()
+    sent_at = Clock.now()
+    change_machine(index, machine => machine.requests.push((request, sent_at)))
     if Floor.machine(index).ignores is some(start) and request.starts_with(start) { continue }
     mishap = if request.starts_with("sew") { Floor.machine(index).mishap } else { none }
     if mishap is not none { change_machine(index, machine => machine.mishap = none) }

@@ -1,0 +1,120 @@
+// Holds the spooler to the times and counts that README.md and NOTES.md give.
+import server/scenarios { HostProcess, wait, write_file }
+import ./workshop {
+  Floor, Workshop, change_machine, drop_connection, enter, in_workshop, last_line, left, right,
+  sewn, start_spooler, thread, two_machines,
+}
+
+with scenarios, Floor = Workshop.new()
+
+fn retry_notices(spooler: HostProcess) -> List<Text> {
+  spooler.stdout().lines().filter(line => line.contains("trying again")).map(line => "{line}")
+}
+
+type Idleness = no_job | needs_thread | held
+
+test "a machine with nothing to sew is asked for its status every 10 s" {
+  in_workshop(() => {
+    spooler = start_spooler()
+    idleness = each(Idleness.all)
+    if idleness is not :no_job { enter(spooler, "add rose") }
+    if idleness is :held { change_machine(left, machine => machine.sewn = 1) }
+
+    // The operator does nothing, so only a poll can find the disagreement.
+    wait(10s)
+    expect last_line(spooler).contains("HELD") == (idleness is :held)
+
+    change_machine(left, machine => machine.requests = [])
+    wait(1m)
+    requests = Floor.machine(left).requests
+    expect requests.size == 6 and requests.all(((line, _)) => line == "status")
+    for i in 1..requests.size {
+      expect (requests[i].1 - requests[i - 1].1 + 500ms).seconds() == 10
+    }
+  })
+}
+
+test "separate drops never add up to a hold, or to a longer delay" {
+  in_workshop(() => {
+    spooler = start_spooler()
+    enter(spooler, "add rose")
+    for _ in 0..12 {
+      drop_connection(left)
+      wait(30s)
+    }
+
+    notices = retry_notices(spooler)
+    expect notices.size == 12 and notices.all(line => line.ends_with("trying again in 1s"))
+    expect not spooler.stdout().contains("HELD")
+    thread(spooler, left, "red")
+    wait(6s)
+    expect sewn(1) == 5
+  })
+}
+
+test "a job is held at the eighth failure in a row, and later ones aren't printed" {
+  in_workshop(() => {
+    spooler = start_spooler("{workshop.one_machine} --timeout 5s")
+    enter(spooler, "add rose")
+    change_machine(left, machine => machine.ignores = "")
+    expect scenarios.becomes_true(2m, () => retry_notices(spooler).size == 7)
+    wait(1m)
+    expect not spooler.stdout().contains("HELD")
+    wait(6s)
+    expect last_line(spooler).contains("HELD at stitch 0 of 7: the machine stopped answering")
+
+    wait(5m)
+    delays = ["in 1s", "in 2s", "in 4s", "in 8s", "in 16s", "in 32s", "in 60s", "every 60s"]
+    expect retry_notices(spooler)
+      == delays.map(delay => "left: no answer in 5s; trying again {delay}")
+
+    // If the machine is still silent, a retry ends in the same hold at its first failure.
+    enter(spooler, "retry 1")
+    expect last_line(spooler).ends_with("will be checked again at stitch 0 of 7")
+    wait(10s)
+    expect last_line(spooler).contains("HELD at stitch 0 of 7: the machine stopped answering")
+  })
+}
+
+test "while one machine goes silent and is held, the other's job goes on" {
+  in_workshop(() => {
+    spooler = start_spooler("{two_machines} --timeout 5s")
+    enter(spooler, "add rose\nadd rose")
+    (silent, healthy) = each((left, right), (right, left))
+    change_machine(silent, machine => machine.ignores = "")
+    thread(spooler, healthy, "red")
+    wait(4m)
+    expect Floor.machine(healthy).sewn == 5
+    expect spooler.stdout().count("HELD") == 1
+      and last_line(spooler).starts_with(workshop.names[silent])
+
+    thread(spooler, healthy, "green")
+    wait(2s)
+    expect Floor.machine(healthy).sewn == 7
+  })
+}
+
+test "by default a batch has 100 stitches, and a machine has a minute to sew it" {
+  in_workshop(() => {
+    write_file("designs/long", "thread red\n{"0 0\n".repeat(150)}end\n")
+    change_machine(left, machine => machine.ignores = "sew")
+    spooler = start_spooler(workshop.one_machine.replace(" --batch 3", ""))
+    enter(spooler, "add long")
+    thread(spooler, left, "red")
+    expect Floor.machine(left).requests.last()?.0.count(",") == 100
+    wait(59s)
+    expect retry_notices(spooler).is_empty()
+    wait(1s)
+    expect retry_notices(spooler) == ["left: no answer in 60s; trying again in 1s"]
+  })
+}
+
+test "a shutdown doesn't wait for a silent machine, or for its next retry" {
+  in_workshop(() => {
+    change_machine(left, machine => machine.ignores = "")
+    spooler = start_spooler("{workshop.one_machine} --timeout 5s")
+    wait(each(1s, 40s))
+    spooler.type_text("quit\n")
+    expect spooler.wait_for_exit(1s) == 0
+  })
+}
