@@ -5,6 +5,7 @@ import ./design
 import ./job { Order }
 import ./protocol { JobId }
 import ./screen { say }
+import ./shop { Shop }
 import ./store { Saved, Store }
 
 type Command =
@@ -50,6 +51,14 @@ pub fn run(store: Store, designs: Path) -> Bool {
 }
 
 fn carry_out(store: Store, designs: Path, line: Str) {
+  // Nothing is confirmed, retried or canceled but what this line names.
+  claim before Shop.confirm_thread(_, machine, color) {
+    parse(line) is some(:thread(named, typed)) and named == machine and typed == color
+  }
+
+  claim before Shop.release(_, id) { parse(line) == :retry(id) }
+  claim before Shop.cancel(_, id) { parse(line) == :cancel(id) }
+
   command = parse(line) else fail Refusal { message: help }
   match command {
     :add(name) => add(store, designs, name)
@@ -74,6 +83,11 @@ fn carry_out(store: Store, designs: Path, line: Str) {
 }
 
 fn add(store: Store, designs: Path, name: Str) {
+  // A job's outline and its copy are of the same reading of the file.
+  claim before Store.add(_, _, outline, file) {
+    last design.parse(bytes) returned parsed and bytes == file and parsed.outline == outline
+  }
+
   path = designs.inside(name) else fail cannot_add(name, "it isn't in the designs folder")
   file = io.read(path) catch e { fail cannot_add(name, "{e.unquoted()}") }
   parsed = design.parse(file) catch e {

@@ -22,6 +22,13 @@ import ./store { OpenError, Saved, Store, Turn }
 // Every change goes through the function that saves it first.
 claim never uses Saved.set except [Store.change]
 
+// Only a typed command confirms a thread, ends a hold or drops a job, and only a start replaces the
+// whole shop.
+claim never uses Shop.confirm_thread except [console.carry_out]
+claim never uses Shop.release except [console.carry_out]
+claim never uses Shop.cancel except [console.carry_out]
+claim never uses Shop.new except [Store.load]
+
 // Machines are only spoken to by the function whose claims say what may be sent.
 claim never uses network except [net.connect, link.ask]
 claim never uses link.ask except [link.Link.connect_and_feed]

@@ -37,6 +37,31 @@ test "the queue is kept for the next start" with scenarios {
   })
 }
 
+test "a job's number isn't used again, even after a restart with no jobs" with scenarios {
+  with_designs(() => {
+    _ = answer_to("add rose\ncancel 1\n")
+    expect answer_to("add rose") == "job 2 (rose) is queued, with 7 stitches\n"
+  })
+}
+
+test "a start removes the copies that no job uses, and nothing else" with scenarios {
+  with_designs(() => {
+    _ = answer_to("add rose")
+    for name in ["job-2.copy", "job-2.txt", "my.copy"] { write_file("state/{name}", rose) }
+    _ = answer_to("status")
+    expect read_file("state/job-2.copy") is none
+    expect ["job-1.copy", "job-2.txt", "my.copy"].all(name => read_file("state/{name}") == rose)
+  })
+}
+
+test "a refusal at a terminal doesn't change the exit code" with scenarios {
+  with_designs(() => {
+    process = start_command(spooler, has_terminal: true)
+    process.type_text("cancel 1\rquit\r")
+    expect process.wait_for_exit(1s) == 0 and process.stdout().contains("there is no job 1")
+  })
+}
+
 test "a mistaken command is explained, and changes nothing" with scenarios {
   with_designs(() => {
     write_file("designs/half", "thread red\n0 0\n")

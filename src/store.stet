@@ -61,7 +61,17 @@ fn copy_name(id: JobId) -> Text { "job-{id}.copy" }
 
 fn Store.copy_path(self, id: JobId) -> Path { "{@folder}/{copy_name(id)}" }
 
-fn Store.save(self, shop: Shop) { io.save(@jobs_path(), json.encode(shop)) }
+fn Store.save(self, shop: Shop) {
+  // It only returns once this shop would survive a power cut.
+  claim if succeeds {
+    last io.save(path, bytes, durable) returned _
+      and path == @jobs_path()
+      and bytes == json.encode(shop).bytes
+      and durable
+  }
+
+  io.save(@jobs_path(), json.encode(shop))
+}
 
 fn Store.remove_unused_copies(self, shop: Shop) {
   var used = Set.of(shop.queue.map(order => copy_name(order.id)))
@@ -79,6 +89,11 @@ pub fn Store.change<R: Owned>(self, apply: fn(edit Shop) -> R fails io.Error) ->
   claim before Saved.set(shop) { last Store.save(_, saved) returned _ and saved == shop } except [
     apply,
   ]
+
+  // A job's copy outlasts it on the disk.
+  claim before Store.remove_unused_copies(_, shop) {
+    last Store.save(_, saved) returned _ and saved == shop
+  } except [apply]
 
   tasks.uncanceled(forever, () => semaphore.with_permit(Turn, () => {
     was = Saved.get()
@@ -99,6 +114,13 @@ pub fn Store.change<R: Owned>(self, apply: fn(edit Shop) -> R fails io.Error) ->
 
 // Queues a design, and keeps a copy of its file, so that a later edit can't change the job.
 pub fn Store.add(self, name: Str, outline: Outline, file: [u8]) -> JobId {
+  // No job is saved without its copy.
+  claim before Store.save(_, _) {
+    last Shop.add returned id and any io.save(path, bytes, durable) returned _ {
+      path == @copy_path(id) and bytes == file and durable
+    }
+  }
+
   @change((edit shop) => {
     id = shop.add(name, outline)
     io.save(@copy_path(id), file)
