@@ -214,6 +214,15 @@ fn Link.line_for_batch(edit self, batch: Batch) -> Text? {
       and stitches == design.stitches
   }
 
+  // After any read, the machine still has a job, whose thread changes are the design's.
+  claim if succeeds and result is not none {
+    last Saved.get returned shop
+      and shop.jobs.any(
+        job => job.machine == @machine.name and job.order.outline == @design?.outline
+      )
+      and after Store.read_copy returned _ { Saved.get called }
+  }
+
   // A read that a shutdown cut short isn't taken for a damaged copy.
   claim before Shop.hold(_, held, _) {
     held == batch.start.job

@@ -104,6 +104,14 @@ test "a damaged state file is refused, and left as it is" with scenarios {
   })
 }
 
+test "a state file that can't be read isn't taken for an empty shop" with scenarios {
+  with_designs(() => {
+    write_file("state/jobs.json/in the way", "")
+    result = run_command(spooler)
+    expect result.exit_code == 1 and result.stdout == "" and result.stderr.contains("jobs.json")
+  })
+}
+
 test "the spooler stops if nobody can see what it says" with scenarios {
   with_designs(() => {
     process = start_command(spooler)

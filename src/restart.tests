@@ -1,6 +1,8 @@
 // Stops the spooler in every way, and starts it again. The machines in workshop.tests fail a test
 // at any stitch that's skipped, repeated or in the wrong thread.
-import server/scenarios { HostProcess, kill, power_loss, set_disk_fault, wait }
+import server/scenarios {
+  HostProcess, kill, power_loss, read_file, set_disk_fault, wait, write_file,
+}
 import ./workshop {
   Floor, Workshop, enter, in_workshop, last_line, left, names, rose_colors, sewn, start_spooler,
   thread, two_machines,
@@ -60,6 +62,9 @@ test "a shutdown while a design is being read sends no batch, and doesn't hold t
   in_workshop(() => {
     first = start_spooler()
     enter(first, "add rose")
+
+    // The read may come to nothing, as one that's cut short does.
+    if each(false, true) { write_file("state/job-1.copy", "") }
     set_disk_fault(:stalled("state/job-1.copy"))
     thread(first, left, "red")
     how: Stop = each(:quit, :end_of_input, :sigterm)
@@ -70,6 +75,7 @@ test "a shutdown while a design is being read sends no batch, and doesn't hold t
     wait(1m)
     expect sewn(1) == 0 and not first.stdout().contains("HELD")
 
+    write_file("state/job-1.copy", workshop.rose)
     second = start_spooler()
     wait(1m)
     expect sewn(1) == 5 and last_line(second).ends_with("thread left green")
@@ -105,6 +111,21 @@ test "a hold outlasts a restart" {
     second = start_spooler()
     wait(1m)
     expect sewn(1) == 0 and last_line(second).contains("HELD at stitch 0")
+  })
+}
+
+test "a saved job whose thread changes aren't its design's is held" {
+  in_workshop(() => {
+    first = start_spooler()
+    enter(first, "add rose")
+    stop(first, :quit)
+    saved = read_file("state/jobs.json") else panic("the job was saved")
+    write_file("state/jobs.json", saved.replace(`"at":5`, `"at":6`))
+
+    second = start_spooler()
+    thread(second, left, "red")
+    wait(1m)
+    expect sewn(1) == 0 and last_line(second).contains("HELD at stitch 0 of 7: the spooler's copy")
   })
 }
 

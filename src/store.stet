@@ -43,6 +43,15 @@ pub fn Store.open(folder: Path) -> Store {
 }
 
 pub fn Store.load(self) -> Latest {
+  // Only a missing file is an empty shop. Any other is the one that was read, and is now durable.
+  claim if succeeds {
+    io.read failed io.Error { reason: :missing, .. }
+      or (last json.decode_saved<Shop> returned shop
+        and shop == result.shop
+        and last Store.save(_, saved) returned _
+        and saved == shop)
+  }
+
   saved = io.read(@jobs_path()) catch io.Error { reason: :missing, .. } {
     return Latest { shop: Shop.new() }
   }

@@ -114,7 +114,11 @@ test "a shutdown doesn't wait for a silent machine, or for its next retry" {
     change_machine(left, machine => machine.ignores = "")
     spooler = start_spooler("{workshop.one_machine} --timeout 5s")
     wait(each(1s, 40s))
+    notices = retry_notices(spooler)
     spooler.type_text("quit\n")
     expect spooler.wait_for_exit(1s) == 0
+
+    // Counting the shutdown as a failure could hold a job.
+    expect retry_notices(spooler) == notices
   })
 }
