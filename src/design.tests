@@ -8,6 +8,24 @@ test "a design has its stitches and thread changes in order" {
     == [ThreadChange { at: 0, color: "red" }, ThreadChange { at: 2, color: "green" }]
 }
 
+// Some stitches in one color.
+data Run { color: Word, first: Stitch, rest: List<Stitch> }
+
+test "a design is read as it was written" (first: Run, rest: List<Run>) {
+  var file = "", stitches = List<Stitch>(), changes = List<ThreadChange>()
+  for run in [first] + rest {
+    file.add("thread {run.color}\n")
+    changes.push(ThreadChange { at: stitches.size, color: run.color })
+    for stitch in [run.first] + run.rest {
+      file.add("{stitch.x} {stitch.y}\n")
+      stitches.push(stitch)
+    }
+  }
+
+  design = parse(file + "end\n")
+  expect design.stitches == stitches and design.outline.changes == changes
+}
+
 test "the digest is what sha256sum prints for the file" {
   expect parse("thread red\n0 0\nend\n").outline.digest
     == "fb784bdcea395ad4a4f5c037fb5c77d4b12eb069b4869d5c76ac1b77fb2d472c"

@@ -180,7 +180,38 @@ test "a batch that was sewn before another machine took the address still counts
   })
 }
 
-type Meddling = other_design | other_job | cleared | wound_on | swapped
+test "another machine at a machine's address is hung up on, and given no job" {
+  in_workshop(() => {
+    change_machine(left, machine => machine.name = "right")
+    spooler = start_spooler()
+    enter(spooler, "add rose")
+    wait(1m)
+    machine = Floor.machine(left)
+    expect machine.requests.map(((line, _)) => line) == List.filled(machine.connections, "status")
+    expect last_line(spooler) == "left: the machine at its address is right; trying again in 32s"
+  })
+}
+
+test "an answer that's far too long is dropped, and doesn't hold the job" {
+  in_workshop(() => {
+    spooler = start_spooler()
+    start_rose(spooler)
+    change_machine(left, machine => machine.name = "x".repeat(2000))
+    wait(10s)
+    change_machine(left, machine => machine.name = "left")
+    wait(10s)
+    expect not spooler.stdout().contains("xxx")
+    finish_rose(spooler)
+  })
+}
+
+table Meddling | reason: Str {
+  other_design | "the machine has another job or design loaded"
+  other_job    | "the machine has another job or design loaded"
+  cleared      | "the machine has no design loaded"
+  wound_on     | "the machine is at stitch 6"
+  swapped      | "the machine at its address is right"
+}
 
 test "a machine that's meddled with during a thread change is held until it's put right" {
   in_workshop(() => {
@@ -199,7 +230,8 @@ test "a machine that's meddled with during a thread change is held until it's pu
 
     thread(spooler, left, "green")
     wait(1m)
-    expect sewn(1) == 5 and spooler.stdout().contains("is HELD at stitch 5")
+    expect sewn(1) == 5
+      and spooler.stdout().contains("is HELD at stitch 5 of 7: {meddling.reason}.")
 
     change_machine(left, machine => machine = workshop.FakeMachine {
       ..proper,

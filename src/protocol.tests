@@ -15,6 +15,15 @@ test "a report is read as it was written" (job: JobId, sewn: Size) {
     == Report { machine: "left", checkpoint: Checkpoint { job, digest: "abc", sewn } }
 }
 
+test "a report's name and digest are kept exactly" (machine: Word, digest: Word) {
+  expect parse_report("{machine} idle") == Report { machine, checkpoint: none }
+  expect parse_report("{machine} at 1 {digest} 0")
+    == Report { machine, checkpoint: Checkpoint { job: 1, digest, sewn: 0 } }
+}
+
+expect parse_report("Left at 1 ABC 0")
+  == Report { machine: "Left", checkpoint: Checkpoint { job: 1, digest: "ABC", sewn: 0 } }
+
 test "anything else isn't a report" {
   line = each(
     "",

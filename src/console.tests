@@ -1,0 +1,16 @@
+import ./design { Word }
+
+test "any machine and any color can be typed" (machine: Word, color: Word) {
+  expect parse("thread {machine} {color}") == :thread(machine, color)
+}
+
+test parse {
+  "  thread  Left   Red " => :thread("Left", "Red")
+  "retry 12"              => :retry(12)
+  "cancel 12"             => :cancel(12)
+  "thread left"           => none
+  "thread left dark red"  => none
+  "retry"                 => none
+  "cancel 1 2"            => none
+  "cancel -1"             => none
+}
