@@ -4,8 +4,8 @@ import server/scenarios {
   HostProcess, kill, power_loss, read_file, set_disk_fault, wait, write_file,
 }
 import ./workshop {
-  Floor, Workshop, enter, in_workshop, last_line, left, names, rose_colors, sewn, start_spooler,
-  thread, two_machines,
+  Floor, Workshop, change_machine, enter, in_workshop, last_line, left, names, rose_colors, sewn,
+  start_spooler, thread, two_machines,
 }
 
 with scenarios, Floor = Workshop.new()
@@ -103,11 +103,11 @@ test "a hold outlasts a restart" {
   in_workshop(() => {
     first = start_spooler()
     enter(first, "add rose")
-    workshop.change_machine(left, machine => machine.sewn = 1)
+    change_machine(left, machine => machine.sewn = 1)
     thread(first, left, "red")
     stop(first, :power_cut)
 
-    workshop.change_machine(left, machine => machine.sewn = 0)
+    change_machine(left, machine => machine.sewn = 0)
     second = start_spooler()
     wait(1m)
     expect sewn(1) == 0 and last_line(second).contains("HELD at stitch 0")
@@ -164,7 +164,7 @@ fn attend(spooler: HostProcess, rounds: Int) {
 test "whatever fails, every job is sewn exactly once" {
   in_workshop(() => {
     first = start_spooler(two_machines)
-    enter(first, "add rose\nadd rose\nadd rose")
+    enter(first, "add rose\nadd tulip\nadd rose")
     simulate(() => attend(first, 6))
     kill()
 
@@ -173,5 +173,44 @@ test "whatever fails, every job is sewn exactly once" {
     enter(second, "status")
     expect last_line(second) == "there are no jobs"
     expect [1, 2, 3].all(job => sewn(job) == rose_colors.size)
+  })
+}
+
+type Side = Int where 0 <= it <= 1
+type Pause = Int where 0 <= it <= 8
+
+// None of these is a disagreement, so none may hold a job.
+type Step =
+  | attend
+  | pause(half_seconds: Pause)
+  | lose_batch(Side)
+  | lose_answer(Side)
+  | drop(Side)
+  | restart(Stop)
+
+type Steps = List<Step> where it.size <= 12
+
+test "drops and restarts in any order leave every job sewn exactly once" (steps: Steps) {
+  in_workshop(() => {
+    var spooler = start_spooler(two_machines)
+    enter(spooler, "add tulip\nadd rose\nadd rose")
+    attend(spooler, 1)
+    for step in steps {
+      match step {
+        :attend => attend(spooler, 2)
+        :pause(half_seconds) => wait(500ms * half_seconds)
+        :lose_batch(side) => change_machine(side, machine => machine.mishap = :hangs_up_before)
+        :lose_answer(side) => change_machine(side, machine => machine.mishap = :hangs_up_after)
+        :drop(side) => workshop.drop_connection(side)
+        :restart(how) => {
+          stop(spooler, how)
+          spooler = start_spooler(two_machines)
+        }
+      }
+    }
+
+    attend(spooler, 20)
+    expect not spooler.stdout().contains("HELD")
+    expect [1, 2, 3].all(job => sewn(job) == 7)
   })
 }
