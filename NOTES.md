@@ -17,7 +17,7 @@
 - A new job replaces whatever its machine had loaded, though nothing is sewn until its first thread is confirmed.
 - There's no way to accept a machine's own position after a disagreement. The operator winds it back to the stitch that the hold names, or cancels the job.
 - A confirmed thread stays confirmed through a dropped connection or a restart, so sewing resumes by itself. A hold clears the confirmation.
-- A job is also held if the spooler's copy of its design is damaged or can't be read.
+- A job is also held if the spooler's copy of its design is damaged, can't be read or has other thread changes than the saved job.
 - A connection only ends a run of failures once the machine has answered twice on it. Failures after the eighth aren't printed, and the count starts again at a restart.
 - A shutdown doesn't wait for a batch that's being sewn. The next start asks the machine how far it got.
 - If a save fails, the spooler stops, and doesn't sew what it can't record. It refuses to start on a damaged state file, or on a state folder that another spooler is using.

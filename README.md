@@ -38,17 +38,39 @@ The spooler connects by TCP, with no authentication, so keep the machines on the
 The answer is `NAME at JOB DIGEST SEWN`, or `NAME idle` if it has no design or has lost its place. SEWN has to be the true count. A machine answers only once it has stopped sewing, and ignores both an unfinished line and any connection but its newest.
 
 ## What's proved
-About the rules, in src/job.stet and src/shop.stet:
+**Where a machine sews** (src/job.stet and src/shop.stet)
 - A batch starts exactly where the job's own machine has just said that it is, with that job and that design's digest loaded.
 - The checkpoint only moves when the machine reports the end of the outstanding batch.
-- Once the design is loaded, a report of another machine, job, design or stitch holds the job. A held job gets nothing until it's released.
-- No batch has a stitch past a thread change that hasn't been confirmed, and only a confirmation clears that wait.
-- A job that's neither held, finished nor waiting for a thread gets its next request when its machine reports, and one machine's report never changes another's job.
-- A job is on at most one machine, never moves to another, and only leaves when it's finished or canceled.
+- Once the design is loaded, a report of another machine, job, design or stitch holds the job, and so does a batch that's answered but not sewn. A held job gets nothing until it's retried.
+- A hold for silence, or for another machine's answer, remembers the outstanding batch, so that it still counts if it was sewn. A hold for the machine's own disagreement forgets it.
+- A machine that reconnects at its checkpoint, or at the end of its batch, isn't held for that.
 
-Also, the shop in memory only changes after it has been saved, and the program's own code can only panic at a written `panic` or an overflowing count.
+**Threads**
+- No batch has a stitch past a thread change that hasn't been confirmed.
+- The color that a job waits for is its next stitch's, even partway through a color, and no other is accepted. Printing it is only tested.
+- A confirmation lasts until the next change or a hold, and no longer.
+
+**Jobs**
+- A free machine takes the oldest job. A job that's neither held, finished nor waiting for a thread gets its next request when its machine reports.
+- A job is on at most one machine, never moves to another, and only leaves when it's finished or canceled. Its number isn't used again.
+- A report, a hold, `thread`, `retry` and `cancel` each change only the job that they're about. Only those commands confirm a thread, end a hold or drop an unfinished job. Reading a command's words is only tested.
+
+**What's sent** (src/link.stet, src/protocol.stet and src/design.stet)
+- A machine is only sent `status`, or the request that the rules gave for its last report. That's sent at most once, and only after it has been saved. Reading a report's words is only tested.
+- A batch's line has exactly that batch's stitches, in order, from a design that has the batch's digest and the job's thread changes. This holds because the design is checked before each batch.
+- A design has its file's stitches and thread changes in order, and that file's digest. Reading a single line of the file is only tested.
+- Before each request, and after any save or read of a design, there's a check for a shutdown. That the check notices one is only tested.
+
+**What's saved** (src/store.stet)
+- The shop in memory only changes after it has been saved and synced, and a new job's copy of its design is saved before the job is.
+- A start has the shop that was read from the state file. It only begins afresh if that file is missing.
+
+The proofs say what may be sent and saved, and not that the connection ever gets round to it. Most are about calls that aren't canceled, and they trust Stet's libraries. A release also proves that the program's own code can only panic at a written `panic` or an overflowing count.
 
 ## What's tested
-The rest is only tested: reading designs and reports, which color is asked for, putting the right stitches in a batch, the console, timeouts and retries, shutdown, and that a waiting or silent machine doesn't stop the others. The tests run the whole program against simulated machines that fail at any skipped, repeated or wrongly threaded stitch, through dropped connections, kills, power cuts and disk faults. test/two_machines.py sews two designs of a million stitches over real sockets.
+The rest is only tested: that jobs do get sewn, what's printed, the 10 s poll, timeouts, retries and the count of failures, shutdown and restart, that changes from several machines take turns, and that a waiting, held or silent machine doesn't stop the others. The tests run the whole program against simulated machines that fail at any stitch that's skipped, repeated, wrongly threaded or from another design, through dropped connections, kills, power cuts and disk faults.
 
-The saved state is checked against the rules at each start, and a job's copy of its design is checked against its digest when it's read.
+Three scripts run the built program over real sockets. test/two_machines.py sews two designs of a million stitches, test/shutdown.py shuts down while a large design is being parsed, and test/paused_screen.py sews while nobody reads the output.
+
+## What's checked as it runs
+The saved state is checked against the rules at each start, and a job's design, as it was read from its copy, is checked against the job's digest and thread changes before each batch. Nothing can check that a machine's count is true, or that the operator put on the thread that they confirmed.
