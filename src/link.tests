@@ -320,6 +320,44 @@ test "a batch that was sewn before a long silence counts, and a retry doesn't wa
   })
 }
 
+// The last two red stitches meet with a mishap, and the machine is silent until its job is held.
+// It then answers again, before the operator has done anything.
+fn hold_in_mid_batch(spooler: HostProcess, mishap: Mishap) {
+  start_rose(spooler)
+  change_machine(left, machine => machine.mishap = mishap)
+  wait(3s)
+  change_machine(left, machine => machine.ignores = "")
+  wait(3m)
+  expect last_line(spooler).contains("HELD at stitch 3 of 7: the machine stopped answering")
+  change_machine(left, machine => machine.ignores = none)
+  wait(2m)
+}
+
+test "a held machine that has reported a broken batch can't be wound on past it" {
+  in_workshop(() => {
+    spooler = start_spooler("{workshop.one_machine} --timeout 5s")
+    hold_in_mid_batch(spooler, each(:hangs_up_before, :stops_after_one_stitch))
+    change_machine(left, machine => machine.sewn = 5)
+    enter(spooler, "retry 1")
+    expect last_line(spooler).contains("HELD at stitch 3 of 7: the machine is at stitch 5")
+  })
+}
+
+test "a held machine that has acknowledged its batch can't be wound back to sew it again" {
+  in_workshop(() => {
+    spooler = start_spooler("{workshop.one_machine} --timeout 5s")
+    hold_in_mid_batch(spooler, :hangs_up_after)
+    expect last_line(spooler).contains("HELD at stitch 5 of 7: the machine stopped answering")
+    change_machine(left, machine => machine.sewn = 3)
+    enter(spooler, "retry 1")
+    expect last_line(spooler).contains("HELD at stitch 5 of 7: the machine is at stitch 3")
+
+    change_machine(left, machine => machine.sewn = 5)
+    enter(spooler, "retry 1")
+    finish_rose(spooler)
+  })
+}
+
 test "a silent machine doesn't stop another, and takes no job" {
   in_workshop(() => {
     change_machine(right, machine => machine.ignores = "")
