@@ -207,6 +207,12 @@ pub fn Job.hear(edit self, report: Report, asked: Request, batch_size: BatchSize
     @sent == if report.machine == @machine { old @sewn } else { old @sent }
   }
 
+  // Held or not, the machine's first word on a batch is final, so moving the machine afterward
+  // can neither skip that batch nor have it sewn again.
+  claim if report.machine == @machine and result is none {
+    @sent == @sewn and @sewn == if is_at_batch_end { old @sent } else { old @sewn }
+  }
+
   // A machine that acknowledges all that it was sent isn't held.
   claim if old @stage is not :held(_) and is_at_batch_end {
     @stage is :active and @is_loaded and @sewn == old @sent
