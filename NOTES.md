@@ -15,7 +15,8 @@
 - A job sews its design file as it was when it was added. Later edits don't reach it.
 - A job stays on its machine, even if that machine is down or taken off the list. To sew it elsewhere, cancel it and add it again.
 - A new job replaces whatever its machine had loaded, though nothing is sewn until its first thread is confirmed.
-- There's no way to accept a machine's own position after a disagreement. The operator winds it back to the stitch that the hold names, or cancels the job.
+- There's no way to accept a machine's own position after a disagreement. The operator winds it back to the stitch that the job is held at, or cancels the job.
+- If a held job's machine comes back at the end of its batch, the hold is printed again with that stitch. It keeps its first reason, and still needs a `retry`.
 - A confirmed thread stays confirmed through a dropped connection or a restart, so sewing resumes by itself. A hold clears the confirmation.
 - A job is also held if the spooler's copy of its design is damaged, can't be read or has other thread changes than the saved job.
 - A connection only ends a run of failures once the machine has answered twice on it. Failures after the eighth aren't printed, and the count starts again at a restart.

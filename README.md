@@ -41,8 +41,8 @@ The answer is `NAME at JOB DIGEST SEWN`, or `NAME idle` if it has no design or h
 **Where a machine sews** (src/job.stet and src/shop.stet)
 - A batch starts exactly where the job's own machine has just said that it is, with that job and that design's digest loaded.
 - The checkpoint only moves when the machine reports the end of the outstanding batch.
-- Once the design is loaded, a report of another machine, job, design or stitch holds the job, and so does a batch that's answered but not sewn. A held job gets nothing until it's retried.
-- A hold for silence, or for another machine's answer, remembers the outstanding batch, so that it still counts if it was sewn. A hold for the machine's own disagreement forgets it.
+- Once the design is loaded, a report of another machine, job, design or stitch holds the job, and so does a batch that's answered but not sewn. A held job gets no design and no stitches until it's retried.
+- A hold for silence, or for another machine's answer, remembers the outstanding batch, so that it still counts if it was sewn. The machine's own next report settles it, even during the hold: the batch counts if the machine is at its end, and is otherwise forgotten.
 - A machine that reconnects at its checkpoint, or at the end of its batch, isn't held for that.
 
 **Threads**

@@ -185,7 +185,7 @@ pub fn Job.hear(edit self, report: Report, asked: Request, batch_size: BatchSize
   claim if old @is_loaded and not agrees { @stage is :held(_) and @sewn == old @sewn }
   claim if old @is_loaded { @is_loaded and result is not some(:load(_, _)) }
   claim if @stage is :held(_) { result is none }
-  claim if old @stage is :held(_) { self == old self }
+  claim if old @stage is :held(_) and report.machine != @machine { self == old self }
 
   // Before that, it's only let off if it can still be asked to load the design.
   claim if not agrees { @is_loaded == old @is_loaded }
@@ -232,7 +232,16 @@ pub fn Job.hear(edit self, report: Report, asked: Request, batch_size: BatchSize
   // A job only waits if it needs the operator or is finished.
   claim if result is none { @status() is :needs_thread(_) | :held(_) | :finished }
 
-  if @stage is :held(_) { return none }
+  // The hold stays, but a machine that has come back says what became of the outstanding batch.
+  if @stage is :held(_) {
+    if report.machine == @machine {
+      sewn = @acknowledged_by(report, asked) catch _ { @sewn }
+      (@sewn, @sent, @confirmed_at) = (sewn, sewn, none)
+    }
+
+    return none
+  }
+
   @stage = :active
   if @is_yet_to_load(report, asked) { return :load(@order.id, @order.outline.digest) }
   sewn = @acknowledged_by(report, asked) catch reason {

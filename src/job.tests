@@ -142,6 +142,31 @@ test "a batch that was sewn still counts after a hold that says nothing about it
   expect job.status() == :needs_thread("green")
 }
 
+fn place_after_hold(report: Report) -> (Size, Size) {
+  var job = job_in_mid_batch()
+  job.hold(:unreachable)
+  expect job.hear(report, :status, 3) is none and job.status() == :held(:unreachable)
+  (job.sewn, job.sent)
+}
+
+test place_after_hold {
+  at(5)                   => (5, 5)
+  at(4)                   => (3, 3)
+  at(3)                   => (3, 3)
+  at(5, digest: "abd")    => (3, 3)
+  idle()                  => (3, 3)
+  at(5, machine: "right") => (3, 5)
+}
+
+test "a job whose last batch is acknowledged during a hold only finishes when it's retried" {
+  var job = job_in_mid_batch()
+  expect job.hear(at(5), sew(3, 5), 3) is none and job.confirm_thread("green")
+  expect job.hear(at(5), :status, 3) == sew(5, 7)
+  job.hold(:unreachable)
+  expect job.hear(at(7), :status, 3) is none and job.status() is :held(_)
+  expect job.release() and job.hear(at(7), :status, 3) is none and job.status() is :finished
+}
+
 test "a held job keeps its first reason" {
   var job = job_in_mid_batch()
   _ = job.hear(at(4), :status, 3)

@@ -81,10 +81,12 @@ pub fn show_shop(shop: Shop) {
   for order in shop.queue { show_order(order) }
 }
 
-// Shows the jobs whose status has changed, which leaves out the progress of each batch.
+// Shows the jobs whose status has changed, which leaves out the progress of each batch. A held
+// job's progress is shown, since the operator sets the machine by it.
 pub fn show_changes(was: Shop, now: Shop) {
   for job in now.jobs {
     earlier = was.jobs.first_where(other => other.order.id == job.order.id)
-    if earlier?.status() != job.status() { show_job(job) }
+    has_hold_moved = job.status() is :held(_) and earlier?.sewn != job.sewn
+    if earlier?.status() != job.status() or has_hold_moved { show_job(job) }
   }
 }

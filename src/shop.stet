@@ -48,7 +48,7 @@ pub type Shop {
   }
   // A job's number is never used again.
   claim every method { @next_id >= old @next_id }
-  // Only the operator confirms a thread, or does anything to a held job.
+  // Only the operator confirms a thread, or ends a hold.
   claim every method except [confirm_thread] {
     every job in @jobs {
       job.confirmed_at is none
@@ -57,7 +57,9 @@ pub type Shop {
   }
   claim every method except [release, cancel] {
     every was in old @jobs {
-      if was.status() is :held(_) { @jobs.has(was) }
+      if was.status() is :held(_) {
+        @jobs.any(job => job.order == was.order and job.status() == was.status())
+      }
     }
   }
 
@@ -144,15 +146,20 @@ pub fn Shop.hear(
     if was.machine == machine and was.is_loaded and was.status() is not :finished {
       any job in @jobs {
         job.order == was.order
-          and if was.status() is :held(_) {
-            job == was
-          } else if was.is_reported_at(report, was.sent) {
-            job.sewn == was.sent and job.status() is not :held(_)
+          and if was.is_reported_at(report, was.sent) {
+            job.sewn == was.sent and (job.status() is :held(_)) == (was.status() is :held(_))
           } else {
             job.sewn == was.sewn
               and (was.is_reported_at(report, was.sewn) or job.status() is :held(_))
           }
       }
+    }
+  }
+
+  // Held or not, a machine's report leaves no earlier batch outstanding.
+  claim every job in @jobs {
+    if job.machine == machine and report.machine == machine and result is none {
+      job.sent == job.sewn
     }
   }
 
