@@ -54,6 +54,17 @@ test "a start removes the copies that no job uses, and nothing else" with scenar
   })
 }
 
+test "a design that's named like a copy survives in a folder that's also the state's"
+    with scenarios {
+  with_designs(() => {
+    write_file("designs/job-smith.copy", rose)
+    for _ in 0..2 {
+      result = run_command("--designs designs --state designs", input: "add job-smith.copy\n")
+      expect result.exit_code == 0 and read_file("designs/job-smith.copy") == rose
+    }
+  })
+}
+
 test "a refusal at a terminal doesn't change the exit code" with scenarios {
   with_designs(() => {
     process = start_command(spooler, has_terminal: true)
