@@ -22,6 +22,9 @@ import ./store { OpenError, Saved, Store, Turn }
 // Every change goes through the function that saves it first.
 claim never uses Saved.set except [Store.change]
 
+// Files are only removed by the function whose claim says which.
+claim never uses io.remove except [Store.remove_unused_copies]
+
 // Only a typed command confirms a thread, ends a hold or drops a job, and only a start replaces the
 // whole shop.
 claim never uses Shop.confirm_thread except [console.carry_out]

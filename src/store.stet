@@ -83,6 +83,11 @@ fn Store.save(self, shop: Shop) {
 }
 
 fn Store.remove_unused_copies(self, shop: Shop) {
+  // The folder may have other people's files in it, and a job can't be sewn without its copy.
+  claim before io.remove(path, _) {
+    any id: JobId { path == @copy_path(id) and not shop.has(id) }
+  }
+
   var used = Set.of(shop.queue.map(order => copy_name(order.id)))
   used.extend(shop.jobs.map(job => copy_name(job.order.id)))
   for name in io.list_names(@folder) {
