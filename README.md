@@ -63,6 +63,7 @@ The answer is `NAME at JOB DIGEST SEWN`, or `NAME idle` if it has no design or h
 
 **What's saved** (src/store.stet)
 - The shop in memory only changes after it has been saved and synced, and a new job's copy of its design is saved before the job is.
+- The only file that's ever removed is the copy for a job that has left the shop.
 - A start has the shop that was read from the state file. It only begins afresh if that file is missing.
 
 The proofs say what may be sent and saved, and not that the connection ever gets round to it. Most are about calls that aren't canceled, and they trust Stet's libraries. A release also proves that the program's own code can only panic at a written `panic` or an overflowing count.

@@ -47,10 +47,13 @@ test "a job's number isn't used again, even after a restart with no jobs" with s
 test "a start removes the copies that no job uses, and nothing else" with scenarios {
   with_designs(() => {
     _ = answer_to("add rose")
-    for name in ["job-2.copy", "job-2.txt", "my.copy"] { write_file("state/{name}", rose) }
+    others = ["job-2.txt", "my.copy", "job-.copy", "job-0.copy", "job-02.copy", "job-old.copy/a"]
+    write_file("state/job-2.copy", rose)
+    for name in others { write_file("state/{name}", rose) }
     _ = answer_to("status")
     expect read_file("state/job-2.copy") is none
-    expect ["job-1.copy", "job-2.txt", "my.copy"].all(name => read_file("state/{name}") == rose)
+    expect read_file("state/job-1.copy") == rose
+    expect others.all(name => read_file("state/{name}") == rose)
   })
 }
 

@@ -68,6 +68,10 @@ fn Store.jobs_path(self) -> Path { "{@folder}/jobs.json" }
 
 fn copy_name(id: JobId) -> Text { "job-{id}.copy" }
 
+fn job_of_copy(name: Str) -> JobId? {
+  protocol.parse_job_id(try (try name.strip_prefix("job-")).strip_suffix(".copy"))
+}
+
 fn Store.copy_path(self, id: JobId) -> Path { "{@folder}/{copy_name(id)}" }
 
 fn Store.save(self, shop: Shop) {
@@ -88,11 +92,11 @@ fn Store.remove_unused_copies(self, shop: Shop) {
     any id: JobId { path == @copy_path(id) and not shop.has(id) }
   }
 
-  var used = Set.of(shop.queue.map(order => copy_name(order.id)))
-  used.extend(shop.jobs.map(job => copy_name(job.order.id)))
+  var used = Set.of(shop.queue.map(order => order.id))
+  used.extend(shop.jobs.map(job => job.order.id))
   for name in io.list_names(@folder) {
-    if name.starts_with("job-") and name.ends_with(".copy") and not used.has(name) {
-      io.remove("{@folder}/{name}", durable: false)
+    if job_of_copy(name) is some(id) and not used.has(id) {
+      io.remove(@copy_path(id), durable: false)
     }
   }
 }
