@@ -4,6 +4,7 @@
 //     X Y            a stitch, in tenths of a millimeter from the center of the hoop
 //     end            the last line, which shows that the file is complete
 import codec
+import cores
 import json { Json }
 import sha256
 
@@ -117,7 +118,15 @@ spec fn are_changes_in(lines: [[u8]], changes: [ThreadChange]) -> Bool {
   }
 }
 
-pub fn parse(file: [u8]) -> Design {
+// Parsing a large design would stop every machine, and hide a shutdown, so other modules can only
+// do it on a helper thread. Returns none if the task is canceled.
+pub fn parse_on_thread(file: [u8]) -> Design? {
+  claim if succeeds and result is some(design) { parse(file) returns design }
+
+  cores.compute(() => parse(file))
+}
+
+fn parse(file: [u8]) -> Design {
   // No stitch or thread change is lost, added or moved, and the digest is of the same file.
   spec lines = file.trim_end().split('\n').remaining()
   claim if succeeds { result.stitches == stitches_in(lines) }
