@@ -71,7 +71,7 @@ The proofs say what may be sent and saved, and not that the connection ever gets
 ## What's tested
 The rest is only tested: that jobs do get sewn, what's printed, the 10 s poll, timeouts, retries and the count of failures, shutdown and restart, that changes from several machines take turns, and that a waiting, held or silent machine doesn't stop the others. The tests run the whole program against simulated machines that fail at any stitch that's skipped, repeated, wrongly threaded or from another design, through dropped connections, kills, power cuts and disk faults.
 
-Three scripts run the built program over real sockets. test/two_machines.py sews two designs of a million stitches, test/shutdown.py shuts down while a large design is being parsed, and test/paused_screen.py sews while nobody reads the output.
+Four scripts run the built program over real sockets. test/two_machines.py sews two designs of a million stitches, test/shutdown.py shuts down while a large design is being parsed, test/large_add.py sews while one is being added, and test/paused_screen.py sews while nobody reads the output.
 
 ## What's checked as it runs
 The saved state is checked against the rules at each start, and a job's design, as it was read from its copy, is checked against the job's digest and thread changes before each batch. Nothing can check that a machine's count is true, or that the operator put on the thread that they confirmed.

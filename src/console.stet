@@ -85,14 +85,16 @@ fn carry_out(store: Store, designs: Path, line: Str) {
 fn add(store: Store, designs: Path, name: Str) {
   // A job's outline and its copy are of the same reading of the file.
   claim before Store.add(_, _, outline, file) {
-    last design.parse(bytes) returned parsed and bytes == file and parsed.outline == outline
+    last design.parse_on_thread(bytes) returned some(parsed)
+      and bytes == file
+      and parsed.outline == outline
   }
 
   path = designs.inside(name) else fail cannot_add(name, "it isn't in the designs folder")
   file = io.read(path) catch e { fail cannot_add(name, "{e.unquoted()}") }
-  parsed = design.parse(file) catch e {
+  parsed = (design.parse_on_thread(file) catch e {
     fail cannot_add(name, "line {e.line_number}: {e.problem.message}")
-  }
+  }) else fail cannot_add(name, "the spooler is shutting down")
 
   id = store.add(name, parsed.outline, file)
   screen.show_order(Order { id, name, outline: parsed.outline })

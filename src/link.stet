@@ -76,8 +76,7 @@ fn Link.back_off(edit self, reason: Str) {
   _ = store.changed.wait_until(delay, () => was_held and not Saved.is_held(name))
 }
 
-// This yields, since a signal or a `quit` isn't noticed until other tasks have run, and none does
-// while a large design is being parsed.
+// This yields, since a signal or a `quit` isn't noticed until other tasks have run.
 fn is_shutting_down() -> Bool { not tasks.yield_now() }
 
 // A report that changed nothing needs no save.

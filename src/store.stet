@@ -146,7 +146,7 @@ pub fn Store.add(self, name: Str, outline: Outline, file: [u8]) -> JobId {
   })
 }
 
-// Returns none if the job's copy can't be read as a design.
+// Returns none if the job's copy can't be read as a design, or the task is canceled.
 pub fn Store.read_copy(self, id: JobId) -> Design? {
-  design.parse(io.read(@copy_path(id))) catch _ { none }
+  design.parse_on_thread(io.read(@copy_path(id))) catch _ { none }
 }
