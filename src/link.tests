@@ -281,6 +281,18 @@ test "a job that's canceled gets no further batch" {
   })
 }
 
+test "a job that's canceled while an acknowledgement is being saved gets no further batch" {
+  in_workshop(() => {
+    spooler = start_spooler()
+    start_rose(spooler)
+    scenarios.set_disk_fault(:slow(1s))
+    wait(3s)
+    enter(spooler, "cancel 1")
+    wait(1m)
+    expect sewn(1) == 3 and last_line(spooler) == "job 1 is canceled"
+  })
+}
+
 test "a silent machine is retried with growing delays, and its job is then held" {
   in_workshop(() => {
     spooler = start_spooler("{workshop.one_machine} --timeout 5s")
