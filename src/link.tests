@@ -293,6 +293,32 @@ test "a job that's canceled while an acknowledgement is being saved gets no furt
   })
 }
 
+type Tenths = Int where 0 <= it <= 120
+type DiskTenths = Int where 1 <= it <= 10
+
+test "whenever a job is canceled, no batch follows, and the other machine's job goes on" (
+  delay: Tenths,
+  disk_delay: DiskTenths,
+  is_left: Bool,
+) {
+  in_workshop(() => {
+    spooler = start_spooler(two_machines.replace("--batch 3", "--batch 1"))
+    enter(spooler, "add rose\nadd rose")
+    (canceled, other) = if is_left { (left, right) } else { (right, left) }
+    job = Floor.machine(canceled).job else panic("each machine has a job")
+    for index in [left, right] { thread(spooler, index, "red") }
+    scenarios.set_disk_fault(:slow(100ms * disk_delay))
+    wait(100ms * delay)
+
+    // A batch that's already on its way takes a moment to arrive.
+    deadline = Clock.now() + 20ms
+    enter(spooler, "cancel {job}")
+    wait(2m)
+    expect Floor.machine(canceled).requests.all(((line, at)) => at <= deadline or line == "status")
+    expect Floor.machine(other).sewn == 5 and spooler.stdout().contains("job {job} is canceled")
+  })
+}
+
 test "a silent machine is retried with growing delays, and its job is then held" {
   in_workshop(() => {
     spooler = start_spooler("{workshop.one_machine} --timeout 5s")
