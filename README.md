@@ -15,7 +15,7 @@ Type `add rose`, and follow the prompts.
 | `add FILE` | Queues a design from the designs folder. The next free machine takes the oldest job |
 | `thread MACHINE COLOR` | Confirms the thread that a machine is waiting for. At stitch 0, hoop the garment first |
 | `retry JOB` | Checks a held job again. If the machine now agrees, it asks for the thread and carries on |
-| `cancel JOB` | Drops a job. Its machine still finishes the batch that it has |
+| `cancel JOB` | Drops a job. Its machine finishes the batch that it has, and gets no more |
 | `status`, `help` | Lists the jobs, or the commands |
 | `quit` | Shuts down, as do the end of the input, Ctrl-C, SIGTERM and SIGHUP |
 

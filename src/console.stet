@@ -71,10 +71,7 @@ fn carry_out(store: Store, designs: Path, line: Str) {
       fail Refusal { message: "job {id} isn't held" }
     }
     :cancel(id) => {
-      if not store.change((edit shop) => shop.cancel(id)) {
-        fail Refusal { message: "there is no job {id}" }
-      }
-
+      if not store.cancel(id) { fail Refusal { message: "there is no job {id}" } }
       say("job {id} is canceled")
     }
     :status => screen.show_shop(Saved.get())

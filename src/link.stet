@@ -232,8 +232,8 @@ fn Link.line_for_batch(edit self, batch: Batch) -> Text? {
   id = batch.start.job
   if @design?.outline.digest != batch.start.digest { @design = @store.read_copy(id) }
 
-  // A shutdown may have cut that read short, or the operator may have canceled the job during it.
-  if is_shutting_down() { return none }
+  // A shutdown may have cut that read short, or the operator may have canceled the job by now.
+  if is_shutting_down() or Saved.canceling() == id { return none }
   shop = Saved.get()
   job = try shop.job_on(@machine.name)
 

@@ -293,6 +293,15 @@ test "a job that's canceled while an acknowledgement is being saved gets no furt
   })
 }
 
+test "a cancel that's refused doesn't stop the job that later gets that number" {
+  in_workshop(() => {
+    spooler = start_spooler()
+    enter(spooler, "cancel 1")
+    start_rose(spooler)
+    finish_rose(spooler)
+  })
+}
+
 type Tenths = Int where 0 <= it <= 120
 type DiskTenths = Int where 1 <= it <= 10
 

@@ -13,13 +13,14 @@ import ./screen
 import ./shop { Shop }
 
 // The shop as it was last saved.
-pub shared port Saved = Latest { get, set, has_work_for, is_held }
+pub shared port Saved = Latest { get, set, has_work_for, is_held, canceling, set_canceling }
 pub const changed = tasks.Notify.new()
 
 // A change waits for the disk, so changes take turns.
 pub shared port Turn = semaphore.Semaphore
 
-pub type Latest { shop: Shop }
+// `canceling` is the job whose cancel has been typed, but isn't saved yet.
+pub type Latest { shop: Shop, canceling: JobId? = none }
 
 fn Latest.get(self) -> Shop { @shop }
 
@@ -31,6 +32,10 @@ fn Latest.set(edit self, take shop: Shop) {
 fn Latest.has_work_for(self, machine: Str) -> Bool { @shop.has_work_for(machine) }
 
 fn Latest.is_held(self, machine: Str) -> Bool { @shop.job_on(machine)?.status() is some(:held(_)) }
+
+fn Latest.canceling(self) -> JobId? { @canceling }
+
+fn Latest.set_canceling(edit self, id: JobId?) { @canceling = id }
 
 pub type Store { folder: Path, lock: io.Lock }
 
@@ -144,6 +149,15 @@ pub fn Store.add(self, name: Str, outline: Outline, file: [u8]) -> JobId {
     io.save(@copy_path(id), file)
     id
   })
+}
+
+// The job's batches stop at once, though the save may have to wait for its turn. Returns false if
+// there's no such job.
+pub fn Store.cancel(self, id: JobId) -> Bool {
+  Saved.set_canceling(id)
+  was_found = @change((edit shop) => shop.cancel(id))
+  Saved.set_canceling(none)
+  was_found
 }
 
 // Returns none if the job's copy can't be read as a design, or the task is canceled.
