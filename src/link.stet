@@ -49,9 +49,10 @@ pub fn run(store: Store, machine: Machine, pace: Pace) {
 }
 
 fn Link.back_off(edit self, reason: Str) {
-  // A machine's silence never holds another machine's job.
-  claim before Shop.hold(shop, id, _) {
-    shop.jobs.any(job => job.order.id == id and job.machine == (old @machine).name)
+  // A machine's silence never holds another machine's job, or passes for a disagreement.
+  claim before Shop.hold(shop, id, why) {
+    why is :unreachable
+      and shop.jobs.any(job => job.order.id == id and job.machine == (old @machine).name)
   }
 
   name = @machine.name

@@ -156,6 +156,20 @@ pub fn Shop.hear(
     }
   }
 
+  // What was asked decides whether a machine that hasn't sewn its batch is held, and another
+  // machine's answer says nothing about that batch.
+  claim every was in old @jobs {
+    if was.machine == machine and was.status() is :sewing and was.sewn < was.sent {
+      any job in @jobs {
+        job.order == was.order
+          and (report.machine == machine or job.sent == was.sent)
+          and if was.is_reported_at(report, was.sewn) {
+            (job.status() is :held(_)) == (asked is :sew(_))
+          }
+      }
+    }
+  }
+
   // Held or not, a machine's report leaves no earlier batch outstanding.
   claim every job in @jobs {
     if job.machine == machine and report.machine == machine and result is none {
@@ -222,7 +236,9 @@ pub fn Shop.confirm_thread(edit self, machine: Str, color: Str) -> Bool {
 pub fn Shop.hold(edit self, id: JobId, reason: Hold) {
   claim has_same_orders(old self, self) and every i, was in old @jobs {
     if was.order.id == id and was.status() is not :finished | :held(_) {
-      @jobs[i].status() == :held(reason) and @jobs[i].confirmed_at is none
+      @jobs[i].status() == :held(reason)
+        and @jobs[i].confirmed_at is none
+        and (reason is not :unreachable or @jobs[i].sent == was.sent)
     } else {
       @jobs[i] == was
     }

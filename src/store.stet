@@ -57,6 +57,14 @@ pub fn Store.load(self) -> Latest {
         and saved == shop)
   }
 
+  claim before io.read(path, _) { path == @jobs_path() }
+  claim before json.decode_saved<Shop>(source) { last io.read returned bytes and bytes == source }
+
+  // A job's copy outlasts it on the disk.
+  claim before Store.remove_unused_copies(_, shop) {
+    last Store.save(_, saved) returned _ and saved == shop
+  }
+
   saved = io.read(@jobs_path()) catch io.Error { reason: :missing, .. } {
     return Latest { shop: Shop.new() }
   }
