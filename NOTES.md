@@ -2,6 +2,12 @@
 
 ## Open questions
 - **Is a repeated acknowledgement a disagreement?** A machine is nearly always partway through a batch when its connection drops or the spooler stops, so its answer is often lost. On reconnecting, it reports where it is. We take that report as its acknowledgement if it's exactly the end of the batch that was outstanding, and resume there. Any other place but the saved checkpoint holds the job, even one inside that batch. The stricter reading, that only the saved checkpoint will do, would hold a job at almost every restart.
+- **May the operator accept a machine's own position?** If a machine jams one stitch into a batch, the job can only go on once it's wound back to the batch's start, so that stitch is sewn twice. A command to resume where the machine is would avoid that, but it wouldn't be from an acknowledged checkpoint.
+- **Should a slow machine count as a silent one?** If each batch takes longer than `--timeout`, the job is held at the eighth as "stopped answering", though the machine acknowledged the others when it reconnected. Progress could end a run of failures instead, and a `--timeout` that's too short would then never hold a job.
+- **Should a restart ask before it sews?** A job whose thread was confirmed resumes by itself, even the next morning with nobody beside the machine. Asking for the thread again would cost a command for each machine at every restart.
+- **Should `thread` name the job?** It names only a machine and a color. If it's typed twice, and the job has ended in between, the second one starts a next job that begins in that color, on the garment that's still in the hoop.
+- **Should the state file have a checksum?** Damage that leaves it valid isn't noticed. A file of `{}` is an empty shop, whose start removes the jobs' copies, and a job whose size is changed to its checkpoint is shown as finished. A checksum would catch both, but it changes the saved format and rules out mending the file by hand.
+- **May a design file start with a byte-order mark,** as some Windows editors write? It's refused, as a mistake on line 1.
 
 ## What must always hold
 1. A machine only sews on from a checkpoint that it acknowledged, so no stitch is skipped or sewn twice.
@@ -14,13 +20,14 @@
 ## Other rules
 - A job sews its design file as it was when it was added. Later edits don't reach it.
 - A job stays on its machine, even if that machine is down or taken off the list. To sew it elsewhere, cancel it and add it again.
-- A new job replaces whatever its machine had loaded, though nothing is sewn until its first thread is confirmed.
+- A new job replaces whatever its machine had loaded, though nothing is sewn until its first thread is confirmed. But if the machine has another job of the same number, from an earlier state folder, the new one is held, and has to be canceled and added again.
 - There's no way to accept a machine's own position after a disagreement. The operator winds it back to the stitch that the job is held at, or cancels the job.
 - If a held job's machine comes back at the end of its batch, the hold is printed again with that stitch. It keeps its first reason, and still needs a `retry`.
 - A confirmed thread stays confirmed through a dropped connection or a restart, so sewing resumes by itself. A hold clears the confirmation.
 - A job is also held if the spooler's copy of its design is damaged, can't be read or has other thread changes than the saved job.
+- A machine has 10 s to accept a connection, whatever `--timeout` says.
 - A connection only ends a run of failures once the machine has answered twice on it. Failures after the eighth aren't printed, and the count starts again at a restart.
 - A shutdown doesn't wait for a batch that's being sewn. The next start asks the machine how far it got.
-- If a save fails, the spooler stops, and doesn't sew what it can't record. It refuses to start on a damaged state file, or on a state folder that another spooler is using.
+- If a save fails, the spooler stops, and doesn't sew what it can't record. It refuses to start on a state file that can't be read or breaks the rules, or on a state folder that another spooler is using.
 - Finished and canceled jobs aren't kept, and their numbers aren't used again.
 - With no `--machines`, the spooler only takes commands, so a script can fill the queue while no other spooler is running.
