@@ -76,6 +76,24 @@ test "a job is held at the eighth failure in a row, and later ones aren't printe
   })
 }
 
+// The left machine takes 1.2 s over each batch of the banner, and is given 1 s.
+fn start_slow_banner() -> HostProcess {
+  change_machine(left, machine => machine.stitch_time = 120ms)
+  spooler = start_spooler(workshop.one_machine.replace("--batch 3", "--batch 10 --timeout 1s"))
+  enter(spooler, "add banner")
+  spooler
+}
+
+test "a machine that's late with every batch finishes its job" {
+  in_workshop(() => {
+    spooler = start_slow_banner()
+    thread(spooler, left, "red")
+    wait(30s)
+    expect retry_notices(spooler) == List.filled(12, "left: no answer in 1s; trying again in 1s")
+    expect sewn(1) == 120 and last_line(spooler) == "left: job 1 (banner) is finished"
+  })
+}
+
 test "while one machine goes silent and is held, the other's job goes on" {
   in_workshop(() => {
     spooler = start_spooler("{two_machines} --timeout 5s")

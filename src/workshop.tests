@@ -15,11 +15,15 @@ pub const rose_colors: List<Text> = ["red", "red", "red", "red", "red", "green",
 pub const tulip = "thread blue\n0 1\nthread gold\n1 1\n2 1\n3 1\n4 1\n5 1\nthread blue\n6 1\nend\n"
 const tulip_colors: List<Text> = ["blue", "gold", "gold", "gold", "gold", "gold", "blue"]
 
+// This has 120 red stitches, and stitch n is at (n, 2).
+pub const banner = "thread red\n{List.filled_by(120, n => "{n} 2\n").join("")}end\n"
+
 pub fn digest_of(design: Str) -> Text { codec.hex(sha256.sha256(design)) }
 
 // Returns stitch n of the design that has this digest, and its color.
 fn expected_stitch(digest: Str, n: Int) -> (Text, Text) {
   if digest == digest_of(tulip) { return ("{n},1", tulip_colors[n]) }
+  if digest == digest_of(banner) { return ("{n},2", "red") }
   expect digest == digest_of(rose)
   ("{n},0", rose_colors[n])
 }
@@ -27,7 +31,6 @@ fn expected_stitch(digest: Str, n: Int) -> (Text, Text) {
 pub const names: List<Text> = ["left", "right"]
 pub const left = 0
 pub const right = 1
-pub const stitch_time = 1s
 
 // What a machine does with its next batch.
 pub type Mishap =
@@ -40,6 +43,7 @@ pub type Mishap =
 
 pub data FakeMachine {
   name: Text,
+  stitch_time: Duration = 1s,
   mishap: Mishap? = none,
   // It ignores the requests that start with this.
   ignores: Text? = none,
@@ -108,7 +112,7 @@ fn obey(index: Int, request: Str) {
       expect from.to_int() == Floor.machine(index).sewn
       change_machine(index, machine => machine.is_sewing = true)
       for stitch in words[4..] {
-        _ = tasks.sleep(stitch_time)
+        _ = tasks.sleep(Floor.machine(index).stitch_time)
         Floor.sew(index, job, digest, stitch)
       }
 
@@ -171,6 +175,7 @@ pub fn in_workshop(scene: fn()) {
   files: [(Str, [u8])] = [
     ("designs/rose", rose),
     ("designs/tulip", tulip),
+    ("designs/banner", banner),
     ("one.json", one),
     ("two.json", two),
   ]
