@@ -1,11 +1,16 @@
 // Holds the spooler to the times and counts that README.md and NOTES.md give.
 import server/scenarios { HostProcess, wait, write_file }
 import ./workshop {
-  Floor, Workshop, change_machine, drop_connection, enter, in_workshop, last_line, left, right,
-  sewn, start_spooler, thread, two_machines,
+  Floor, Mishap, Workshop, change_machine, drop_connection, enter, in_workshop, last_line, left,
+  right, sewn, start_spooler, thread, two_machines,
 }
 
 with scenarios, Floor = Workshop.new()
+
+// What's printed at each failure of a run.
+const delays: List<Text> = [
+  "in 1s", "in 2s", "in 4s", "in 8s", "in 16s", "in 32s", "in 60s", "every 60s",
+]
 
 fn retry_notices(spooler: HostProcess) -> List<Text> {
   spooler.stdout().lines().filter(line => line.contains("trying again")).map(line => "{line}")
@@ -64,7 +69,6 @@ test "a job is held at the eighth failure in a row, and later ones aren't printe
     expect last_line(spooler).contains("HELD at stitch 0 of 7: the machine stopped answering")
 
     wait(5m)
-    delays = ["in 1s", "in 2s", "in 4s", "in 8s", "in 16s", "in 32s", "in 60s", "every 60s"]
     expect retry_notices(spooler)
       == delays.map(delay => "left: no answer in 5s; trying again {delay}")
 
@@ -91,6 +95,49 @@ test "a machine that's late with every batch finishes its job" {
     wait(30s)
     expect retry_notices(spooler) == List.filled(12, "left: no answer in 1s; trying again in 1s")
     expect sewn(1) == 120 and last_line(spooler) == "left: job 1 (banner) is finished"
+  })
+}
+
+// The ways that a connection can fail before its second answer.
+table Failure   | ignores: Text? | mishap: Mishap? {
+  silent        | ""             | none
+  ignores_batch | "sew"          | none
+  loses_batch   | none           | :hangs_up_before
+  late          | none           | none
+}
+
+type Failures = List<Failure> where it.size <= 11
+
+fn set_failure(failure: Failure) {
+  change_machine(left, machine => {
+    machine.ignores = failure.ignores
+    machine.mishap = failure.mishap
+  })
+}
+
+test "only the failures since the checkpoint last moved count toward a delay or a hold" (
+  failures: Failures,
+) {
+  in_workshop(() => {
+    spooler = start_slow_banner()
+    change_machine(left, machine => machine.thread = "red")
+    spooler.type_text("thread left red\n")
+
+    var in_a_row = 0, has_progress_to_report = false
+    for i, failure in failures {
+      set_failure(failure)
+      if failure is not :silent {
+        if has_progress_to_report { in_a_row = 0 }
+        has_progress_to_report = failure is :late
+      }
+
+      in_a_row += 1
+      expect scenarios.becomes_true(2m, () => retry_notices(spooler).size == i + 1)
+      expect retry_notices(spooler)[i].ends_with("trying again {delays[in_a_row - 1]}")
+      wait(100ms)
+      expect spooler.stdout().contains("HELD") == (in_a_row == 8)
+      if in_a_row == 8 { break }
+    }
   })
 }
 
