@@ -3,7 +3,6 @@
 ## Open questions
 - **Is a repeated acknowledgement a disagreement?** A machine is nearly always partway through a batch when its connection drops or the spooler stops, so its answer is often lost. On reconnecting, it reports where it is. We take that report as its acknowledgement if it's exactly the end of the batch that was outstanding, and resume there. Any other place but the saved checkpoint holds the job, even one inside that batch. The stricter reading, that only the saved checkpoint will do, would hold a job at almost every restart.
 - **May the operator accept a machine's own position?** If a machine jams one stitch into a batch, the job can only go on once it's wound back to the batch's start, so that stitch is sewn twice. A command to resume where the machine is would avoid that, but it wouldn't be from an acknowledged checkpoint.
-- **Should a slow machine count as a silent one?** If each batch takes longer than `--timeout`, the job is held at the eighth as "stopped answering", though the machine acknowledged the others when it reconnected. Progress could end a run of failures instead, and a `--timeout` that's too short would then never hold a job.
 - **Should a restart ask before it sews?** A job whose thread was confirmed resumes by itself, even the next morning with nobody beside the machine. Asking for the thread again would cost a command for each machine at every restart.
 - **Should `thread` name the job?** It names only a machine and a color. If it's typed twice, and the job has ended in between, the second one starts a next job that begins in that color, on the garment that's still in the hoop.
 - **Should the state file have a checksum?** Damage that leaves it valid isn't noticed. A file of `{}` is an empty shop, whose start removes the jobs' copies, and a job whose size is changed to its checkpoint is shown as finished. A checksum would catch both, but it changes the saved format and rules out mending the file by hand.
@@ -16,6 +15,7 @@
 4. No stitch after a thread change is sent until the operator has confirmed that thread, whatever happens to the connection or the spooler.
 5. A machine that's waiting, held or silent doesn't stop the others.
 6. On shutdown, sending stops. No job and no progress is lost, and no job goes to two machines.
+7. A machine whose checkpoint moves forward between each failure and the next never has its job held for silence.
 
 ## Other rules
 - A job sews its design file as it was when it was added. Later edits don't reach it.
@@ -26,7 +26,7 @@
 - A confirmed thread stays confirmed through a dropped connection or a restart, so sewing resumes by itself. A hold clears the confirmation.
 - A job is also held if the spooler's copy of its design is damaged, can't be read or has other thread changes than the saved job.
 - A machine has 10 s to accept a connection, whatever `--timeout` says.
-- A connection only ends a run of failures once the machine has answered twice on it. Failures after the eighth aren't printed, and the count starts again at a restart.
+- A run of failures ends at any report that moves the job's checkpoint forward, or at a connection's second answer. A job that's already held still needs its `retry`. Failures after the eighth aren't printed, and the count starts again at a restart.
 - A shutdown doesn't wait for a batch that's being sewn. The next start asks the machine how far it got.
 - If a save fails, the spooler stops, and doesn't sew what it can't record. It refuses to start on a state file that can't be read or breaks the rules, or on a state folder that another spooler is using.
 - Finished and canceled jobs aren't kept, and their numbers aren't used again.

@@ -19,7 +19,7 @@ Type `add rose`, and follow the prompts.
 | `status`, `help` | Lists the jobs, or the commands |
 | `quit` | Shuts down, as do the end of the input, Ctrl-C, SIGTERM and SIGHUP |
 
-`--batch` sets the stitches in a batch (100), and `--timeout` how long a machine has to answer or to sew one (1m). A machine that fails is tried again after 1, 2, 4, 8, 16 and 32 seconds, and then every minute. At the eighth failure in a row, its job is held.
+`--batch` sets the stitches in a batch (100), and `--timeout` how long a machine has to answer or to sew one (1m). A machine that fails is tried again after 1, 2, 4, 8, 16 and 32 seconds, and then every minute. At the eighth failure in a row, its job is held. Progress starts the count again, so a machine that's late with every batch still finishes.
 
 The exit code is 1 if the state can't be read or saved or the output is closed, 2 for a wrong option or list of machines, and 3 if a piped command was refused.
 

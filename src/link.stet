@@ -146,13 +146,19 @@ fn Link.connect_and_feed(edit self) {
       say("{@machine.name}: answering again")
     }
 
-    next = @store.change((edit shop) => shop.hear(@machine.name, report, request, @pace.batch_size))
+    (next, has_moved) = @store.change((edit shop) => {
+      sewn = shop.sewn_on(@machine.name)
+      answer = shop.hear(@machine.name, report, request, @pace.batch_size)
+      (answer, shop.sewn_on(@machine.name) > sewn)
+    })
+
     if not is_expected_machine {
       fail Dropped { reason: "the machine at its address is {report.machine}" }
     }
 
-    // The first answer isn't enough, since a machine may give that and then go silent every time.
-    if not is_first_answer { @failures = 0 }
+    // A first answer that moves nothing isn't enough, since a machine may give that and then go
+    // silent every time.
+    if has_moved or not is_first_answer { @failures = 0 }
     is_first_answer = false
 
     // After a wait, the machine is asked where it is before it's sent anything.

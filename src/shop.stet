@@ -77,6 +77,9 @@ pub fn Shop.job_on(self, machine: Str) -> read Job? {
   @jobs.first_where(job => job.machine == machine)
 }
 
+// The checkpoint of this machine's job, or 0 if it has none.
+pub fn Shop.sewn_on(self, machine: Str) -> Size { @job_on(machine)?.sewn else 0 }
+
 fn Shop.find_job_on(self, machine: Str) -> Size? { @jobs.find_where(job => job.machine == machine) }
 
 fn Shop.find_job(self, id: JobId) -> Size? { @jobs.find_where(job => job.order.id == id) }
@@ -154,6 +157,11 @@ pub fn Shop.hear(
           }
       }
     }
+  }
+
+  // A machine's count rises just when it acknowledges a batch, and never by a change of job.
+  claim (@sewn_on(machine) > old @sewn_on(machine)) == any was in old @jobs {
+    was.machine == machine and was.sewn < was.sent and was.is_reported_at(report, was.sent)
   }
 
   // What was asked decides whether a machine that hasn't sewn its batch is held, and another
