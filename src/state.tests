@@ -1,5 +1,6 @@
 // Which state folders a start accepts, and which it refuses.
-import server/scenarios { main_host, run_command, write_file }
+import json
+import server/scenarios { main_host, read_file, run_command, write_file }
 import ./main
 
 with scenarios
@@ -22,6 +23,11 @@ fn two_jobs(state: Str) -> Text {
 }
 
 const waiting = `"stage":"active","is_loaded":true,"sewn":2,"sent":2`
+const sewing = `"stage":"active","is_loaded":true,"sewn":0,"sent":2,"confirmed_at":0`
+
+fn held(reason: Str) -> Text {
+  "\"stage\":\{\"held\":{reason}},\"is_loaded\":true,\"sewn\":1,\"sent\":1"
+}
 
 // The state folder starts with a design in each of these files.
 fn with_state_files(names: [Str], scene: fn()) {
@@ -62,5 +68,66 @@ test "a complete jobs.json opens, and takes another job" {
       job 3 (rose) is queued, with 3 stitches
 
       """
+  })
+}
+
+test "every kind of jobs.json that has been saved so far opens, and nothing in it is lost" {
+  with_two_copies(() => {
+    states: List<Text> = [
+      waiting,
+      sewing,
+      `"stage":"active","is_loaded":false,"sewn":0,"sent":0`,
+      `"stage":"active","is_loaded":true,"sewn":3,"sent":3,"confirmed_at":2`,
+      `"stage":"rechecking","is_loaded":true,"sewn":0,"sent":2`,
+      held(`{"other_machine":"right"}`),
+      held(`"no_design"`),
+      held(`"other_design"`),
+      held(`{"other_stitch":2}`),
+      held(`"batch_refused"`),
+      held(`"damaged_copy"`),
+      held(`"unreachable"`),
+    ]
+    for saved in states.map(state => two_jobs(state)) + [`{"next_id":3,"queue":[],"jobs":[]}`] {
+      write_file("state/jobs.json", saved)
+      expect run_command(spooler).exit_code == 0 and read_file("state/jobs.json") == saved
+    }
+  })
+}
+
+// The path to each member of each object, at any depth.
+fn parts_of(tree: json.Tree, path: List<Text> = []) -> List<List<Text>> {
+  var parts = List<List<Text>>()
+  match tree {
+    :object(fields) => for i, name in fields.names {
+      parts.push(path + [name])
+      parts.append(parts_of(fields.values[i], path + [name]))
+    }
+    :list(items) => for i, item in items { parts.append(parts_of(item, path + ["{i}"])) }
+    else => {}
+  }
+
+  parts
+}
+
+test "jobs.json is refused if any part that's always written is left out or null" {
+  with_two_copies(() => {
+    // A start saves the file again, so the parts are those that this spooler writes.
+    write_file("state/jobs.json", two_jobs(each(sewing, held(`{"other_stitch":2}`))))
+    _ = run_command(spooler)
+    whole = json.parse(read_file("state/jobs.json") else panic("it was just saved")).tree()
+
+    is_null = each(false, true)
+    for part in parts_of(whole) {
+      var damaged = copy whole
+      expect if is_null { damaged.put_at(part, :null) } else { damaged.remove_at(part) is not none }
+      write_file("state/jobs.json", damaged.json())
+
+      // This is only written once the thread has been confirmed.
+      if part.last() == "confirmed_at" {
+        expect run_command(spooler).stdout.contains("type: thread left red")
+      } else {
+        expect refusal().starts_with("spooler: jobs.json is damaged: ")
+      }
+    }
   })
 }
