@@ -23,18 +23,20 @@ type Stage = active | held(Hold) | rechecking
 
 pub type Status = loading | needs_thread(Word) | sewing | held(Hold) | rechecking | finished
 
+// A Job is saved, so its fields have no defaults, which would stand in for parts that were lost.
 pub type Job {
   pub readonly order: Order,
   pub readonly machine: Word,
-  pub readonly stage: Stage = :active,
+  pub readonly stage: Stage,
   // Whether the machine has ever acknowledged having this job's design.
-  pub readonly is_loaded: Bool = false,
+  pub readonly is_loaded: Bool,
   // The last checkpoint that the machine acknowledged.
-  pub readonly sewn: Size = 0,
+  pub readonly sewn: Size,
   // Where the outstanding batch ends, or `sewn` if there is none.
-  pub readonly sent: Size = 0,
-  // The stitch at which the operator confirmed the thread that's in use, if they have.
-  pub readonly confirmed_at: Size? = none,
+  pub readonly sent: Size,
+  // The stitch at which the operator confirmed the thread that's in use. It's only saved if they
+  // have.
+  pub readonly confirmed_at: Size?,
 }
   claim @sewn <= @sent <= @order.outline.size
   // An outstanding batch doesn't cross a thread change.
@@ -61,7 +63,9 @@ pub type Job {
 
 pub Job is Json
 
-pub fn Job.new(order: Order, machine: Word) -> Job { Job { order, machine } }
+pub fn Job.new(order: Order, machine: Word) -> Job {
+  Job { order, machine, stage: :active, is_loaded: false, sewn: 0, sent: 0, confirmed_at: none }
+}
 
 // Whether the design has this stitch in this color: some change to it comes at or before the
 // stitch, and no other comes between them.

@@ -4,10 +4,11 @@ import ./design { Outline, Word }
 import ./job { BatchSize, Hold, Job, Order, is_color_of }
 import ./protocol { JobId, Report, Request }
 
+// The fields have no defaults, which would stand in for parts that the saved file has lost.
 pub type Shop {
-  pub readonly next_id: JobId = 1,
-  pub readonly queue: List<Order> = [],
-  pub readonly jobs: List<Job> = [],
+  pub readonly next_id: JobId,
+  pub readonly queue: List<Order>,
+  pub readonly jobs: List<Job>,
 }
   // Ids rise through `jobs` and then `queue`, so no job is in two places. A machine has one job.
   // allow(slow-guard): there are no more jobs than machines.
@@ -65,7 +66,7 @@ pub type Shop {
 
 pub Shop is Json
 
-pub fn Shop.new() -> Shop { Shop {} }
+pub fn Shop.new() -> Shop { Shop { next_id: 1, queue: [], jobs: [] } }
 
 pub fn Shop.size(self) -> Int { @queue.size + @jobs.size }
 
