@@ -131,3 +131,19 @@ test "jobs.json is refused if any part that's always written is left out or null
     }
   })
 }
+
+test "a folder that has a job's copy but no jobs.json is refused" {
+  with_state_files(["job-2.copy"], () => {
+    expect refusal()
+      == "spooler: jobs.json is missing from state, which has a job's copy. "
+        + "Put it back, or use another folder\n"
+  })
+}
+
+test "files that only look like copies don't stop a first start" {
+  with_state_files(["job-smith.copy", "job-02.copy"], () => {
+    result = run_command(spooler, input: "add rose\n")
+    expect result.exit_code == 0
+    expect result.stdout == "there are no jobs\njob 1 (rose) is queued, with 3 stitches\n"
+  })
+}
