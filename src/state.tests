@@ -1,7 +1,8 @@
 // Which state folders a start accepts, and which it refuses.
 import json
-import server/scenarios { main_host, read_file, run_command, write_file }
+import server/scenarios { CommandResult, main_host, power_loss, read_file, run_command, write_file }
 import ./main
+import ./protocol { JobId }
 
 with scenarios
 
@@ -145,5 +146,34 @@ test "files that only look like copies don't stop a first start" {
     result = run_command(spooler, input: "add rose\n")
     expect result.exit_code == 0
     expect result.stdout == "there are no jobs\njob 1 (rose) is queued, with 3 stitches\n"
+  })
+}
+
+test "without jobs.json, any job's copy stops a start, and no other file does" (id: JobId) {
+  others: List<Text> = [
+    "job-0{id}.copy",
+    "job-+{id}.copy",
+    "job--{id}.copy",
+    "job-{id}.copy.bak",
+    "my-job-{id}.copy",
+    "job-{id}",
+    "job-0.copy",
+    "job-.copy",
+  ]
+  with_state_files(others.map(name => name[..]), () => {
+    if each(false, true) {
+      write_file("state/job-{id}.copy", rose)
+      expect refusal().starts_with("spooler: jobs.json is missing")
+    } else {
+      expect run_command(spooler) == CommandResult { stdout: "there are no jobs\n" }
+    }
+  })
+}
+
+test "whatever fails during a new folder's first commands, the next start isn't refused" {
+  with_state_files([], () => {
+    simulate(() => _ = run_command(spooler, input: "add rose\ncancel 1\nadd rose\n"))
+    if each(false, true) { power_loss() }
+    expect run_command(spooler).exit_code == 0
   })
 }

@@ -57,6 +57,13 @@ pub fn Store.load(self) -> Latest {
         and saved == shop)
   }
 
+  // No job is forgotten: the shop only starts afresh in a folder that has no job's copy.
+  claim before Shop.new() {
+    last io.list_names(folder) returned names
+      and folder == @folder
+      and every id: JobId { not names.has(copy_name(id)) }
+  }
+
   claim before io.read(path, _) { path == @jobs_path() }
   claim before json.decode_saved<Shop>(source) { last io.read returned bytes and bytes == source }
 
