@@ -16,6 +16,8 @@
 5. A machine that's waiting, held or silent doesn't stop the others.
 6. On shutdown, sending stops. No job and no progress is lost, and no job goes to two machines.
 7. A machine whose checkpoint moves forward between each failure and the next never has its job held for silence.
+8. A start never forgets a job, ends a hold or removes a copy because jobs.json, or a part of it that's always written, is missing.
+9. A kill or a power cut never leaves a state folder that's refused.
 
 ## Other rules
 - A job sews its design file as it was when it was added. Later edits don't reach it.
@@ -29,5 +31,8 @@
 - A run of failures ends at any report that moves the job's checkpoint forward, or at a connection's second answer. A job that's already held still needs its `retry`. Failures after the eighth aren't printed, and the count starts again at a restart.
 - A shutdown doesn't wait for a batch that's being sewn. The next start asks the machine how far it got.
 - If a save fails, the spooler stops, and doesn't sew what it can't record. It refuses to start on a state file that can't be read or breaks the rules, or on a state folder that another spooler is using.
+- jobs.json is damaged if any part of it is missing or null, except a job's `confirmed_at`, which is only written while a thread is confirmed.
+- If jobs.json is missing, a folder that has a job's copy is refused, even if that job had ended. Only `job-N.copy` counts, with N written as the spooler writes it, so `job-02.copy` doesn't. In any other folder, the start saves an empty jobs.json.
+- A refused start exits with 1, prints nothing on standard output, and changes no file.
 - Finished and canceled jobs aren't kept, and their numbers aren't used again.
 - With no `--machines`, the spooler only takes commands, so a script can fill the queue while no other spooler is running.

@@ -23,6 +23,8 @@ Type `add rose`, and follow the prompts.
 
 The exit code is 1 if the state can't be read or saved or the output is closed, 2 for a wrong option or list of machines, and 3 if a piped command was refused.
 
+The state folder has jobs.json, and a copy of each job's design, named `job-N.copy`. A start is refused if jobs.json is damaged or incomplete, or if it's missing while a copy is there. Put it back, or use another folder.
+
 ## Design files
 A design has a `thread COLOR` line before each run of stitches, an `X Y` line for each stitch, and `end` as its last line, as in demo/designs/rose. Coordinates are in tenths of a millimeter, from -32768 to 32767. A color or a machine's name is one word. Blank lines and lines that start with `#` are skipped.
 
@@ -64,14 +66,15 @@ The answer is `NAME at JOB DIGEST SEWN`, or `NAME idle` if it has no design or h
 **What's saved** (src/store.stet)
 - The shop in memory only changes after it has been saved and synced, and a new job's copy of its design is saved before the job is.
 - A job's copy is only removed once the job has left the saved shop, and no other file is removed with it.
-- A start has the shop that was read from the state file. Only a missing file is taken for an empty shop without being read.
+- A start has the shop that was read from jobs.json. It only begins with a new shop if that file is missing and the folder has no job's copy. Either way, it saves and syncs the shop before it goes on.
+- A start that's refused for a damaged or missing jobs.json saves nothing, and removes no copy.
 
 The proofs say what may be sent and saved, and not that the connection ever gets round to it. Most are about calls that aren't canceled, and they trust Stet's libraries. A release also proves that the program's own code can only panic at a written `panic` or an overflowing count.
 
 ## What's tested
-The rest is only tested: that jobs do get sewn, what's printed, the 10 s poll, timeouts, retries and the count of failures, shutdown and restart, that a cancel stops the batches at once, that changes from several machines take turns, and that a waiting, held or silent machine doesn't stop the others. The tests run the whole program against simulated machines that fail at any stitch that's skipped, repeated, wrongly threaded or from another design, through dropped connections, kills, power cuts and disk faults.
+The rest is only tested: that jobs do get sewn, what's printed, the 10 s poll, timeouts, retries and the count of failures, shutdown and restart, that a kill or a power cut never leaves a folder that's refused, that a cancel stops the batches at once, that changes from several machines take turns, and that a waiting, held or silent machine doesn't stop the others. The tests run the whole program against simulated machines that fail at any stitch that's skipped, repeated, wrongly threaded or from another design, through dropped connections, kills, power cuts and disk faults.
 
 Four scripts run the built program over real sockets. test/two_machines.py sews two designs of a million stitches, test/shutdown.py shuts down while a large design is being parsed, test/large_add.py sews while one is being added, and test/paused_screen.py sews while nobody reads the output.
 
 ## What's checked as it runs
-The saved state is checked against the rules at each start, though it has no checksum, so damage that keeps to them isn't noticed. A job's design, as it was read from its copy, is checked against the job's digest and thread changes before each batch. Nothing can check that a machine's count is true, or that the operator put on the thread that they confirmed.
+At each start, the saved state is checked for missing parts and against the rules. It has no checksum, so damage that passes those checks isn't noticed. A job's design, as it was read from its copy, is checked against the job's digest and thread changes before each batch. Nothing can check that a machine's count is true, or that the operator put on the thread that they confirmed.

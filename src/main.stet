@@ -115,6 +115,10 @@ pub fn main() -> u8 {
     return match e {
       OpenError(:in_use) => io.report(1, "spooler: another spooler is using {options.state}")
       OpenError(:damaged(why)) => io.report(1, "spooler: jobs.json is damaged: {why}")
+      OpenError(:missing) => io.report(
+        1,
+        "spooler: jobs.json is missing from {options.state}, which has a job's copy. Put it back, or use another folder",
+      )
       io.Error(why) => io.report(1, "spooler: {why}")
     }
   }

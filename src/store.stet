@@ -39,7 +39,8 @@ fn Latest.set_canceling(edit self, id: JobId?) { @canceling = id }
 
 pub type Store { folder: Path, lock: io.Lock }
 
-pub type OpenError = in_use | damaged(json.Error)
+// `missing` means that the folder has a job's copy, but no jobs.json.
+pub type OpenError = in_use | damaged(json.Error) | missing
 
 pub fn Store.open(folder: Path) -> Store {
   io.make_folders(folder)
@@ -48,13 +49,15 @@ pub fn Store.open(folder: Path) -> Store {
 }
 
 pub fn Store.load(self) -> Latest {
-  // Only a missing file is an empty shop. Any other is the one that was read, and is now durable.
+  // Only a missing file is an empty shop. Any other is the one that was read.
   claim if succeeds {
     io.read failed io.Error { reason: :missing, .. }
-      or (last json.decode_saved<Shop> returned shop
-        and shop == result.shop
-        and last Store.save(_, saved) returned _
-        and saved == shop)
+      or (last json.decode_saved<Shop> returned shop and shop == result.shop)
+  }
+
+  // Either way it's now durable, so no stop can leave a copy without a jobs.json.
+  claim if succeeds {
+    last Store.save(_, saved) returned _ and saved == result.shop
   }
 
   // No job is forgotten: the shop only starts afresh in a folder that has no job's copy.
@@ -62,6 +65,11 @@ pub fn Store.load(self) -> Latest {
     last io.list_names(folder) returned names
       and folder == @folder
       and every id: JobId { not names.has(copy_name(id)) }
+  }
+
+  // A folder that's refused is left as it was.
+  claim if fails OpenError {
+    Store.save never called and Store.remove_unused_copies never called
   }
 
   claim before io.read(path, _) { path == @jobs_path() }
@@ -73,7 +81,10 @@ pub fn Store.load(self) -> Latest {
   }
 
   saved = io.read(@jobs_path()) catch io.Error { reason: :missing, .. } {
-    return Latest { shop: Shop.new() }
+    if io.list_names(@folder).any(name => job_of_copy(name) is not none) { fail OpenError.missing }
+    empty = Shop.new()
+    @save(empty)
+    return Latest { shop: empty }
   }
 
   shop = json.decode_saved<Shop>(saved) catch e { fail OpenError.damaged(e) }
@@ -89,7 +100,8 @@ fn Store.jobs_path(self) -> Path { "{@folder}/jobs.json" }
 fn copy_name(id: JobId) -> Text { "job-{id}.copy" }
 
 fn job_of_copy(name: Str) -> JobId? {
-  protocol.parse_job_id(try (try name.strip_prefix("job-")).strip_suffix(".copy"))
+  id = try protocol.parse_job_id(try (try name.strip_prefix("job-")).strip_suffix(".copy"))
+  if name == copy_name(id) { id } else { none }  // job-02.copy isn't job 2's.
 }
 
 fn Store.copy_path(self, id: JobId) -> Path { "{@folder}/{copy_name(id)}" }
