@@ -36,6 +36,17 @@ test "a job is sewn from start to end" {
   })
 }
 
+test "a design with a byte-order mark is sewn like any other, under its whole file's digest" {
+  in_workshop(() => {
+    write_file("designs/rose", workshop.marked_rose)
+    spooler = start_spooler()
+    start_rose(spooler)
+    wait(1m)
+    finish_rose(spooler)
+    expect Floor.machine(left).digest == workshop.digest_of(workshop.marked_rose)
+  })
+}
+
 // Leaves job 1 on the left machine, which is partway through the first three stitches.
 fn start_rose(spooler: HostProcess) {
   enter(spooler, "add rose")

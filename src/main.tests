@@ -94,6 +94,27 @@ test "a mistaken command is explained, and changes nothing" with scenarios {
   })
 }
 
+test "a design may start with a byte-order mark" with scenarios {
+  with_designs(() => {
+    write_file("designs/rose", "\u{feff}thread red\r\n0 0\r\n1 1\r\nthread blue\r\n2 2\r\nend\r\n")
+    write_file("designs/dot", "\u{feff}# one dot\nthread red\n0 0\nend\n")
+    expect answer_to("add rose\nadd dot\n")
+      == "job 1 (rose) is queued, with 3 stitches\njob 2 (dot) is queued, with 1 stitch\n"
+  })
+}
+
+test "a byte-order mark anywhere else is a mistake" with scenarios {
+  with_designs(() => {
+    write_file("designs/late", "\u{feff}thread red\n\u{feff}0 0\nend\n")
+    write_file("designs/twice", "\u{feff}\u{feff}thread red\n0 0\n1 1\nthread blue\n2 2\nend\n")
+    expect answer_to("add late\nadd twice\n", exit_code: 3) == """
+      can't add late: line 2: expected `thread COLOR`, `X Y` or `end`
+      can't add twice: line 1: expected `thread COLOR`, `X Y` or `end`
+
+      """
+  })
+}
+
 test "whatever fails, a job is added whole or not at all" with scenarios {
   // The read has a command line of its own, so that it isn't taken for the add and given its input.
   show = "{spooler} --batch 1"

@@ -11,6 +11,7 @@ import ./main
 // Stitch n is at (n, 0) in the rose and (n, 1) in the tulip, so a machine can tell if one is
 // skipped, repeated or from the wrong design.
 pub const rose = "thread red\n0 0\n1 0\n2 0\n3 0\n4 0\nthread green\n5 0\n6 0\nend\n"
+pub const marked_rose = "\u{feff}{rose}"
 pub const rose_colors: List<Text> = ["red", "red", "red", "red", "red", "green", "green"]
 pub const tulip = "thread blue\n0 1\nthread gold\n1 1\n2 1\n3 1\n4 1\n5 1\nthread blue\n6 1\nend\n"
 const tulip_colors: List<Text> = ["blue", "gold", "gold", "gold", "gold", "gold", "blue"]
@@ -24,7 +25,7 @@ pub fn digest_of(design: Str) -> Text { codec.hex(sha256.sha256(design)) }
 fn expected_stitch(digest: Str, n: Int) -> (Text, Text) {
   if digest == digest_of(tulip) { return ("{n},1", tulip_colors[n]) }
   if digest == digest_of(banner) { return ("{n},2", "red") }
-  expect digest == digest_of(rose)
+  expect digest == digest_of(rose) or digest == digest_of(marked_rose)
   ("{n},0", rose_colors[n])
 }
 
