@@ -54,3 +54,24 @@ test mistake_in {
   "thread red\n0 0\nend\n1 1"         => (4, :after_end)
   [0xff]                              => (1, :not_text)
 }
+
+// Lines of every kind, so that both good designs and each mistake are drawn.
+table Sample | text: Str {
+  thread     | "thread red\n0 0\n"
+  stitch     | "1 -1\r\n"
+  comment    | "# \u{feff}\n"
+  blank      | " \n"
+  marked     | " \u{feff}2 2\n"
+  end        | "end\n"
+}
+
+test "a leading byte-order mark changes nothing but the digest" (samples: List<Sample>) {
+  file = samples.map(sample => sample.text).join("") + each("", "end")
+  marked = "\u{feff}{file}"
+  expect mistake_in(marked) == mistake_in(file)
+  if mistake_in(file) is none {
+    digest = codec.hex(sha256.sha256(marked))
+    expect parse(marked).stitches == parse(file).stitches
+    expect parse(marked).outline == Outline { ..parse(file).outline, digest }
+  }
+}
