@@ -6,7 +6,6 @@
 - **Should a restart ask before it sews?** A job whose thread was confirmed resumes by itself, even the next morning with nobody beside the machine. Asking for the thread again would cost a command for each machine at every restart.
 - **Should `thread` name the job?** It names only a machine and a color. If it's typed twice, and the job has ended in between, the second one starts a next job that begins in that color, on the garment that's still in the hoop.
 - **Should the state file have a checksum?** Damage that leaves it valid isn't noticed. A file of `{}` is an empty shop, whose start removes the jobs' copies, and a job whose size is changed to its checkpoint is shown as finished. A checksum would catch both, but it changes the saved format and rules out mending the file by hand.
-- **May a design file start with a byte-order mark,** as some Windows editors write? It's refused, as a mistake on line 1.
 
 ## What must always hold
 1. A machine only sews on from a checkpoint that it acknowledged, so no stitch is skipped or sewn twice.
@@ -18,6 +17,7 @@
 7. A machine whose checkpoint moves forward between each failure and the next never has its job held for silence.
 8. A start never forgets a job, ends a hold or removes a copy because jobs.json, or a part of it that's always written, is missing.
 9. A kill or a power cut never leaves a state folder that's refused.
+10. A design has the same stitches and thread changes with a leading byte-order mark as without it.
 
 ## Other rules
 - A job sews its design file as it was when it was added. Later edits don't reach it.

@@ -26,7 +26,7 @@ The exit code is 1 if the state can't be read or saved or the output is closed, 
 The state folder has jobs.json, and a copy of each job's design, named `job-N.copy`. A start is refused if jobs.json is damaged or incomplete, or if it's missing while a copy is there. Put it back, or use another folder.
 
 ## Design files
-A design has a `thread COLOR` line before each run of stitches, an `X Y` line for each stitch, and `end` as its last line, as in demo/designs/rose. Coordinates are in tenths of a millimeter, from -32768 to 32767. A color or a machine's name is one word. Blank lines and lines that start with `#` are skipped.
+A design has a `thread COLOR` line before each run of stitches, an `X Y` line for each stitch, and `end` as its last line, as in demo/designs/rose. Coordinates are in tenths of a millimeter, from -32768 to 32767. A color or a machine's name is one word. Blank lines and lines that start with `#` are skipped, and so is one UTF-8 byte-order mark at the very start of the file.
 
 ## Machine messages
 The spooler connects by TCP, with no authentication, so keep the machines on the shop's own network. It sends one line at a time, and waits for one line in answer.
@@ -34,7 +34,7 @@ The spooler connects by TCP, with no authentication, so keep the machines on the
 | Request | The machine |
 |-|-|
 | `status` | Only answers. This opens each connection, and is sent every 10 s while there's nothing to sew |
-| `load JOB DIGEST` | Starts that job at stitch 0. DIGEST is the SHA-256 of the design file |
+| `load JOB DIGEST` | Starts that job at stitch 0. DIGEST is the SHA-256 of the whole design file, with any byte-order mark |
 | `sew JOB DIGEST FROM X,Y X,Y …` | Sews the stitches, if it's at stitch FROM of that job and design |
 
 The answer is `NAME at JOB DIGEST SEWN`, or `NAME idle` if it has no design or has lost its place. SEWN has to be the true count. A machine answers only once it has stopped sewing, and ignores both an unfinished line and any connection but its newest.
@@ -60,7 +60,7 @@ The answer is `NAME at JOB DIGEST SEWN`, or `NAME idle` if it has no design or h
 **What's sent** (src/link.stet, src/protocol.stet and src/design.stet)
 - A machine is only sent `status`, or the request that the rules gave for its last report. That's sent at most once, and only after it has been saved. Reading a report's words is only tested.
 - A batch's line has exactly that batch's stitches, in order, from a design that has the batch's digest and the job's thread changes. This holds because the design is checked before each batch.
-- A design has its file's stitches and thread changes in order, and that file's digest. Reading a single line of the file is only tested.
+- A design has the stitches and thread changes of its file's lines, in order, once a leading byte-order mark is left out. It has the whole file's digest. Reading a single line of the file is only tested, and so is that a good file is accepted.
 - Before each request, and after any save or read of a design, there's a check for a shutdown. That the check notices one is only tested.
 
 **What's saved** (src/store.stet)

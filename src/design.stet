@@ -8,6 +8,9 @@ import cores
 import json { Json }
 import sha256
 
+// Some Windows editors start a file with this.
+const byte_order_mark = "\u{feff}"
+
 // A name that the operator can type as one word, and that's safe to print.
 pub type Word = Text where is_word(it)
 
@@ -127,14 +130,17 @@ pub fn parse_on_thread(file: [u8]) -> Design? {
 }
 
 fn parse(file: [u8]) -> Design {
-  // No stitch or thread change is lost, added or moved, and the digest is of the same file.
-  spec lines = file.trim_end().split('\n').remaining()
+  // No stitch or thread change is lost, added or moved. One leading mark is no part of any line,
+  // but the digest is of the whole file.
+  spec text = if file.starts_with([0xef, 0xbb, 0xbf]) { file[3..] } else { file }
+  spec lines = text.trim_end().split('\n').remaining()
   claim if succeeds { result.stitches == stitches_in(lines) }
   claim if succeeds { are_changes_in(lines, result.outline.changes) }
   claim if succeeds { result.outline.digest == codec.hex(sha256.sha256(file)) }
 
+  unmarked = file.strip_prefix(byte_order_mark) else file
   var reader = Reader {}, line_number = 0
-  for bytes in file.trim_end().split('\n') {
+  for bytes in unmarked.trim_end().split('\n') {
     invariant 0 <= line_number <= lines.size and _rest.remaining() == lines[line_number..]
     invariant reader.stitches == stitches_in(lines[..line_number])
     invariant are_changes_in(lines[..line_number], reader.changes)
