@@ -1,11 +1,7 @@
 # Notes
 
 ## Open questions
-- **Is a repeated acknowledgement a disagreement?** A machine is nearly always partway through a batch when its connection drops or the spooler stops, so its answer is often lost. On reconnecting, it reports where it is. We take that report as its acknowledgement if it's exactly the end of the batch that was outstanding, and resume there. Any other place but the saved checkpoint holds the job, even one inside that batch. The stricter reading, that only the saved checkpoint will do, would hold a job at almost every restart.
-- **May the operator accept a machine's own position?** If a machine jams one stitch into a batch, the job can only go on once it's wound back to the batch's start, so that stitch is sewn twice. A command to resume where the machine is would avoid that, but it wouldn't be from an acknowledged checkpoint.
-- **Should a restart ask before it sews?** A job whose thread was confirmed resumes by itself, even the next morning with nobody beside the machine. Asking for the thread again would cost a command for each machine at every restart.
-- **Should `thread` name the job?** It names only a machine and a color. If it's typed twice, and the job has ended in between, the second one starts a next job that begins in that color, on the garment that's still in the hoop.
-- **Should the state file have a checksum?** Damage that leaves it valid isn't noticed. A file of `{}` is an empty shop, whose start removes the jobs' copies, and a job whose size is changed to its checkpoint is shown as finished. A checksum would catch both, but it changes the saved format and rules out mending the file by hand.
+- **Should a start notice a jobs.json that's out of date?** If the one that's put back is an old backup, it's complete, so it opens. The copies of jobs that were added since are removed, and their numbers are used again.
 
 ## What must always hold
 1. A machine only sews on from a checkpoint that it acknowledged, so no stitch is skipped or sewn twice.
@@ -23,6 +19,7 @@
 - A job sews its design file as it was when it was added. Later edits don't reach it.
 - A job stays on its machine, even if that machine is down or taken off the list. To sew it elsewhere, cancel it and add it again.
 - A new job replaces whatever its machine had loaded, though nothing is sewn until its first thread is confirmed. But if the machine has another job of the same number, from an earlier state folder, the new one is held, and has to be canceled and added again.
+- A report of exactly the end of the outstanding batch is its acknowledgement, even on a new connection. Any other place but the saved checkpoint holds the job, even one inside that batch.
 - There's no way to accept a machine's own position after a disagreement. The operator winds it back to the stitch that the job is held at, or cancels the job.
 - If a held job's machine comes back at the end of its batch, the hold is printed again with that stitch. It keeps its first reason, and still needs a `retry`.
 - A confirmed thread stays confirmed through a dropped connection or a restart, so sewing resumes by itself. A hold clears the confirmation.
@@ -31,6 +28,7 @@
 - A run of failures ends at any report that moves the job's checkpoint forward, or at a connection's second answer. A job that's already held still needs its `retry`. Failures after the eighth aren't printed, and the count starts again at a restart.
 - A shutdown doesn't wait for a batch that's being sewn. The next start asks the machine how far it got.
 - If a save fails, the spooler stops, and doesn't sew what it can't record. It refuses to start on a state file that can't be read or breaks the rules, or on a state folder that another spooler is using.
+- jobs.json has no checksum, so that it can be mended by hand.
 - jobs.json is damaged if any part of it is missing or null, except a job's `confirmed_at`, which is only written while a thread is confirmed.
 - If jobs.json is missing, a folder that has a job's copy is refused, even if that job had ended. Only `job-N.copy` counts, with N written as the spooler writes it, so `job-02.copy` doesn't. In any other folder, the start saves an empty jobs.json.
 - A refused start exits with 1, prints nothing on standard output, and changes no file.

@@ -10,6 +10,8 @@ Build it with `stet release -o out/spooler`. To try it on two pretend machines:
 
 Type `add rose`, and follow the prompts.
 
+**Warning: starting the spooler can start a machine.** A job whose thread was confirmed before a shutdown resumes by itself, without asking, even the next morning. Before you start the spooler, see that each machine is clear, and still has its garment and its thread.
+
 | Command | What it does |
 |-|-|
 | `add FILE` | Queues a design from the designs folder. The next free machine takes the oldest job |
@@ -18,6 +20,8 @@ Type `add rose`, and follow the prompts.
 | `cancel JOB` | Drops a job. Its machine finishes the batch that it has, and gets no more |
 | `status`, `help` | Lists the jobs, or the commands |
 | `quit` | Shuts down, as do the end of the input, Ctrl-C, SIGTERM and SIGHUP |
+
+**Warning: type each `thread` only once.** It doesn't name the job. If you repeat it after the job has ended, and the machine's next job begins in that color, it starts that job on the garment that's still in the hoop.
 
 `--batch` sets the stitches in a batch (100), and `--timeout` how long a machine has to answer or to sew one (1m). A machine that fails is tried again after 1, 2, 4, 8, 16 and 32 seconds, and then every minute. At the eighth failure in a row, its job is held. Progress starts the count again, so a machine that's late with every batch still finishes.
 
@@ -77,4 +81,4 @@ The rest is only tested: that jobs do get sewn, what's printed, the 10 s poll, t
 Four scripts run the built program over real sockets. test/two_machines.py sews two designs of a million stitches, test/shutdown.py shuts down while a large design is being parsed, test/large_add.py sews while one is being added, and test/paused_screen.py sews while nobody reads the output.
 
 ## What's checked as it runs
-At each start, the saved state is checked for missing parts and against the rules. It has no checksum, so damage that passes those checks isn't noticed. A job's design, as it was read from its copy, is checked against the job's digest and thread changes before each batch. Nothing can check that a machine's count is true, or that the operator put on the thread that they confirmed.
+At each start, the saved state is checked for missing parts and against the rules. It has no checksum, so that it can be mended by hand, and damage that passes those checks isn't noticed. A job's design, as it was read from its copy, is checked against the job's digest and thread changes before each batch. Nothing can check that a machine's count is true, or that the operator put on the thread that they confirmed.
