@@ -1,12 +1,12 @@
 # Notes
 
 ## Open questions
-- **Should a start notice a jobs.json that's out of date?** If the one that's put back is an old backup, it's complete, so it opens. The copies of jobs that were added since are removed, and their numbers are used again.
+- **Should a job that's wound to stitch 0 still say "Hoop the garment"?** It does, since that's the usual prompt at stitch 0. But its garment is already hooped, and hooping it again could put the new stitches out of line with the old.
 
 ## What must always hold
-1. A machine only sews on from a checkpoint that it acknowledged, so no stitch is skipped or sewn twice.
+1. A machine only sews on from a checkpoint that it acknowledged, so no stitch is skipped, and none is sewn twice unless the operator winds the job back.
 2. A machine is only sent stitches if the design that it has loaded is exactly the job's.
-3. Any disagreement holds the job, and nothing more of it is sewn until the operator says so.
+3. Any disagreement holds the job, and nothing more of it is sewn until the operator says so. A machine that's yet to be wound may be idle, or anywhere in the job's design.
 4. No stitch after a thread change is sent until the operator has confirmed that thread, whatever happens to the connection or the spooler.
 5. A machine that's waiting, held or silent doesn't stop the others.
 6. On shutdown, sending stops. No job and no progress is lost, and no job goes to two machines.
@@ -14,23 +14,34 @@
 8. A start never forgets a job, ends a hold or removes a copy because jobs.json, or a part of it that's always written, is missing.
 9. A kill or a power cut never leaves a state folder that's refused.
 10. A design has the same stitches and thread changes with a leading byte-order mark as without it.
+11. A checkpoint is never past the furthest stitch that the job's machine has acknowledged sewing.
+12. Except over a batch, a checkpoint only moves to the stitch that the operator last named, and only once the machine has acknowledged it in the job's own design.
+13. After a pause or a wind, no new batch is sent until the operator confirms the thread again.
+14. Pauses, winds and the furthest checkpoint survive a shutdown or a kill.
 
 ## Other rules
 - A job sews its design file as it was when it was added. Later edits don't reach it.
 - A job stays on its machine, even if that machine is down or taken off the list. To sew it elsewhere, cancel it and add it again.
 - A new job replaces whatever its machine had loaded, though nothing is sewn until its first thread is confirmed. But if the machine has another job of the same number, from an earlier state folder, the new one is held, and has to be canceled and added again.
 - A report of exactly the end of the outstanding batch is its acknowledgement, even on a new connection. Any other place but the saved checkpoint holds the job, even one inside that batch.
-- There's no way to accept a machine's own position after a disagreement. The operator winds it back to the stitch that the job is held at, or cancels the job.
+- There's no way to accept a machine's own position after a disagreement. The operator winds the job, puts the machine back by hand at the stitch that the job is held at, or cancels the job.
 - If a held job's machine comes back at the end of its batch, the hold is printed again with that stitch. It keeps its first reason, and still needs a `retry`.
-- A confirmed thread stays confirmed through a dropped connection or a restart, so sewing resumes by itself. A hold clears the confirmation.
+- A confirmed thread stays confirmed through a dropped connection or a restart, so sewing resumes by itself. A hold or a wind clears the confirmation.
+- A refused `pause` or `wind` gives the first reason that applies: there's no such job, it's finished, it hasn't started, it's already held (`pause`), it has to be paused first (`wind`), or the stitch is too high, however many digits it has. A job has started once its machine has acknowledged its design outside a hold.
+- An outstanding batch doesn't count toward the furthest checkpoint until it's acknowledged.
+- A job that's being wound is held for the usual reason if its machine has another job or design, or another machine answers. Any wrong answer from its own machine to the `wind` request itself holds it with "the machine didn't wind to stitch N".
+- The answer to a `wind` request for a stitch that has since been replaced is taken as a `status` answer would be. If the operator has named that same stitch again by then, it completes the wind.
+- A `wind` to the stitch that the job is already being wound to shows the job again.
+- A hold drops a wind, but can't call back a request that has gone out. The hoop may then have moved, so a `retry` finds a disagreement, and the job has to be wound again.
+- A `retry`, `wind` or `cancel` of a held job doesn't wait for a silent machine's next try. If that machine has failed eight times in a row, one more failure holds the job again.
 - A job is also held if the spooler's copy of its design is damaged, can't be read or has other thread changes than the saved job.
 - A machine has 10 s to accept a connection, whatever `--timeout` says.
 - A run of failures ends at any report that moves the job's checkpoint forward, or at a connection's second answer. A job that's already held still needs its `retry`. Failures after the eighth aren't printed, and the count starts again at a restart.
 - A shutdown doesn't wait for a batch that's being sewn. The next start asks the machine how far it got.
 - If a save fails, the spooler stops, and doesn't sew what it can't record. It refuses to start on a state file that can't be read or breaks the rules, or on a state folder that another spooler is using.
 - jobs.json has no checksum, so that it can be mended by hand.
-- jobs.json is damaged if any part of it is missing or null, except a job's `confirmed_at`, which is only written while a thread is confirmed.
+- jobs.json is damaged if any part of it is missing or null, except a job's `confirmed_at`, which is only written while a thread is confirmed, and its `wound_from`, which is its furthest checkpoint, and is only written while the job is behind that.
 - If jobs.json is missing, a folder that has a job's copy is refused, even if that job had ended. Only `job-N.copy` counts, with N written as the spooler writes it, so `job-02.copy` doesn't. In any other folder, the start saves an empty jobs.json.
 - A refused start exits with 1, prints nothing on standard output, and changes no file.
-- Finished and canceled jobs aren't kept, and their numbers aren't used again.
+- Finished and canceled jobs aren't kept, and their numbers aren't used again. So `pause` and `wind` only say that a job is finished until its machine next reports.
 - With no `--machines`, the spooler only takes commands, so a script can fill the queue while no other spooler is running.
