@@ -2,7 +2,7 @@
 import io
 import tasks
 import ./design
-import ./job { Order }
+import ./job { Obstacle, Order }
 import ./protocol { JobId }
 import ./screen { say }
 import ./shop { Shop }
@@ -11,6 +11,7 @@ import ./store { Saved, Store }
 type Command =
   | add(file: Text)
   | thread(machine: Text, color: Text)
+  | pause(JobId)
   | retry(JobId)
   | cancel(JobId)
   | status
@@ -18,12 +19,14 @@ type Command =
 
 type Refusal { message: Text }
 
-const help = "commands: add FILE, thread MACHINE COLOR, retry JOB, cancel JOB, status, quit"
+const help =
+  "commands: add FILE, thread MACHINE COLOR, pause JOB, retry JOB, cancel JOB, status, quit"
 
 fn parse(line: Str) -> Command? {
   match line.words().list() {
     ["add", _, ..] => :add(line.trim().trim_prefix("add").trim())  // The name may have spaces.
     ["thread", machine, color] => :thread(machine, color)
+    ["pause", id] => :pause(try protocol.parse_job_id(id))
     ["retry", id] => :retry(try protocol.parse_job_id(id))
     ["cancel", id] => :cancel(try protocol.parse_job_id(id))
     ["status"] => :status
@@ -51,11 +54,12 @@ pub fn run(store: Store, designs: Path) -> Bool {
 }
 
 fn carry_out(store: Store, designs: Path, line: Str) {
-  // Nothing is confirmed, retried or canceled but what this line names.
+  // Nothing is confirmed, paused, retried or canceled but what this line names.
   claim before Shop.confirm_thread(_, machine, color) {
     parse(line) is some(:thread(named, typed)) and named == machine and typed == color
   }
 
+  claim before Shop.pause(_, id) { parse(line) == :pause(id) }
   claim before Shop.release(_, id) { parse(line) == :retry(id) }
   claim before Shop.cancel(_, id) { parse(line) == :cancel(id) }
 
@@ -67,16 +71,30 @@ fn carry_out(store: Store, designs: Path, line: Str) {
     ) {
       fail Refusal { message: "{machine} isn't waiting for {color}" }
     }
+    :pause(id) => if store.stop(id, (edit shop) => shop.pause(id)) is some(obstacle) {
+      fail refusal(id, obstacle)
+    }
     :retry(id) => if not store.change((edit shop) => shop.release(id)) {
       fail Refusal { message: "job {id} isn't held" }
     }
     :cancel(id) => {
-      if not store.cancel(id) { fail Refusal { message: "there is no job {id}" } }
+      if not store.stop(id, (edit shop) => shop.cancel(id)) { fail refusal(id, :no_job) }
       say("job {id} is canceled")
     }
     :status => screen.show_shop(Saved.get())
     :help => say(help)
   }
+}
+
+fn refusal(id: JobId, obstacle: Obstacle) -> Refusal {
+  message: Text = match obstacle {
+    :no_job => "there is no job {id}"
+    :finished => "job {id} is finished"
+    :not_started => "job {id} hasn't started"
+    :already_held => "job {id} is already held"
+  }
+
+  Refusal { message }
 }
 
 fn add(store: Store, designs: Path, name: Str) {

@@ -6,6 +6,8 @@ test "any machine and any color can be typed" (machine: Word, color: Word) {
 
 test parse {
   "  thread  Left   Red " => :thread("Left", "Red")
+  "pause 12"              => :pause(12)
+  "pause"                 => none
   "retry 12"              => :retry(12)
   "cancel 12"             => :cancel(12)
   "thread left"           => none

@@ -17,11 +17,15 @@ pub type Hold =
   | batch_refused
   | damaged_copy
   | unreachable
+  | paused
 
 // A job is `rechecking` from when the operator releases it until its machine next reports.
 type Stage = active | held(Hold) | rechecking
 
 pub type Status = loading | needs_thread(Word) | sewing | held(Hold) | rechecking | finished
+
+// Why the operator can't pause a job.
+pub type Obstacle = no_job | finished | not_started | already_held
 
 // A Job is saved, so its fields have no defaults, which would stand in for parts that were lost.
 pub type Job {
@@ -282,8 +286,8 @@ pub fn Job.hold(edit self, reason: Hold) {
   claim @stage is :held(_)
   claim if old @stage is :held(_) { self == old self } else { @stage == :held(reason) }
 
-  // A batch that was sewn during a silence still counts when the job is retried.
-  claim if reason is :unreachable { @sent == old @sent }
+  // A batch that was sewn during a silence or a pause still counts when the job is retried.
+  claim if reason is :unreachable | :paused { @sent == old @sent }
 
   if @stage is :held(_) { return }
   @stage = :held(reason)
@@ -293,7 +297,16 @@ pub fn Job.hold(edit self, reason: Hold) {
 
   // Unless we just haven't heard from the right machine, the outstanding batch wasn't sewn as it
   // was sent. Accepting its end later could skip stitches.
-  if reason is not :unreachable | :other_machine(_) { @sent = @sewn }
+  if reason is not :unreachable | :other_machine(_) | :paused { @sent = @sewn }
+}
+
+// Returns none once the job is paused.
+pub fn Job.pause(edit self) -> Obstacle? {
+  if @status() is :finished { return :finished }
+  if not @is_loaded { return :not_started }
+  if @stage is :held(_) { return :already_held }
+  @hold(:paused)
+  none
 }
 
 // Has the machine's next report checked again. Returns false if the job isn't held.

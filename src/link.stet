@@ -239,10 +239,11 @@ fn Link.line_for_batch(edit self, batch: Batch) -> Text? {
   id = batch.start.job
   if @design?.outline.digest != batch.start.digest { @design = @store.read_copy(id) }
 
-  // A shutdown may have cut that read short, or the operator may have canceled the job by now.
-  if is_shutting_down() or Saved.canceling() == id { return none }
+  // A shutdown may have cut that read short, or the operator may have stopped the job by now.
+  if is_shutting_down() or Saved.stopping() == id { return none }
   shop = Saved.get()
   job = try shop.job_on(@machine.name)
+  if job.status() is not :sewing { return none }
 
   if @design is some(design)
       and design.outline == job.order.outline

@@ -72,6 +72,7 @@ fn explain(reason: Hold) -> Text {
     :batch_refused => "the machine didn't sew its last batch"
     :damaged_copy => "the spooler's copy of the design is damaged or can't be read"
     :unreachable => "the machine stopped answering"
+    :paused => "the operator paused it"
   }
 }
 

@@ -1,7 +1,7 @@
 // The queue, and the jobs that are on machines. This is all that's saved, apart from the designs.
 import json { Json }
 import ./design { Outline, Word }
-import ./job { BatchSize, Hold, Job, Order, is_color_of }
+import ./job { BatchSize, Hold, Job, Obstacle, Order, is_color_of }
 import ./protocol { JobId, Report, Request }
 
 // The fields have no defaults, which would stand in for parts that the saved file has lost.
@@ -254,6 +254,12 @@ pub fn Shop.hold(edit self, id: JobId, reason: Hold) {
   }
 
   if @find_job(id) is some(at) and @jobs[at].status() is not :finished { @jobs[at].hold(reason) }
+}
+
+// Returns none once the job is paused.
+pub fn Shop.pause(edit self, id: JobId) -> Obstacle? {
+  at = @find_job(id) else return if @has(id) { :not_started } else { :no_job }
+  @jobs[at].pause()
 }
 
 // Returns false unless that job is held.

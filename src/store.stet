@@ -13,14 +13,14 @@ import ./screen
 import ./shop { Shop }
 
 // The shop as it was last saved.
-pub shared port Saved = Latest { get, set, has_work_for, is_held, canceling, set_canceling }
+pub shared port Saved = Latest { get, set, has_work_for, is_held, stopping, set_stopping }
 pub const changed = tasks.Notify.new()
 
 // A change waits for the disk, so changes take turns.
 pub shared port Turn = semaphore.Semaphore
 
-// `canceling` is the job whose cancel has been typed, but isn't saved yet.
-pub type Latest { shop: Shop, canceling: JobId? = none }
+// `stopping` is the job whose pause or cancel has been typed, but isn't saved yet.
+pub type Latest { shop: Shop, stopping: JobId? = none }
 
 fn Latest.get(self) -> Shop { @shop }
 
@@ -33,9 +33,9 @@ fn Latest.has_work_for(self, machine: Str) -> Bool { @shop.has_work_for(machine)
 
 fn Latest.is_held(self, machine: Str) -> Bool { @shop.job_on(machine)?.status() is some(:held(_)) }
 
-fn Latest.canceling(self) -> JobId? { @canceling }
+fn Latest.stopping(self) -> JobId? { @stopping }
 
-fn Latest.set_canceling(edit self, id: JobId?) { @canceling = id }
+fn Latest.set_stopping(edit self, id: JobId?) { @stopping = id }
 
 pub type Store { folder: Path, lock: io.Lock }
 
@@ -178,13 +178,13 @@ pub fn Store.add(self, name: Str, outline: Outline, file: [u8]) -> JobId {
   })
 }
 
-// The job's batches stop at once, though the save may have to wait for its turn. Returns false if
-// there's no such job.
-pub fn Store.cancel(self, id: JobId) -> Bool {
-  Saved.set_canceling(id)
-  was_found = @change((edit shop) => shop.cancel(id))
-  Saved.set_canceling(none)
-  was_found
+// Makes a change that stops this job. Its batches stop at once, though the save may have to wait
+// for its turn.
+pub fn Store.stop<R: Owned>(self, id: JobId, apply: fn(edit Shop) -> R fails io.Error) -> R {
+  Saved.set_stopping(id)
+  result = @change(apply)
+  Saved.set_stopping(none)
+  result
 }
 
 // Returns none if the job's copy can't be read as a design, or the task is canceled.
