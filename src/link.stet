@@ -72,9 +72,13 @@ fn Link.back_off(edit self, reason: Str) {
     })
   }
 
-  // If the operator retries or cancels a held job, they needn't wait for the delay.
-  was_held = Saved.is_held(name)
-  _ = store.changed.wait_until(delay, () => was_held and not Saved.is_held(name))
+  // If the operator ends a hold, they needn't wait for the delay. A pause may begin one during it.
+  var was_held = false
+  _ = store.changed.wait_until(delay, () => {
+    is_held = Saved.is_held(name)
+    was_held = was_held or is_held
+    was_held and not is_held
+  })
 }
 
 // This yields, since a signal or a `quit` isn't noticed until other tasks have run.

@@ -74,6 +74,18 @@ test "a batch whose design is still being read isn't sent after a pause, even wi
   })
 }
 
+test "a retry doesn't wait for the machine's next try, even if the pause came during that delay" {
+  in_workshop(() => {
+    spooler = start_spooler("{workshop.one_machine} --timeout 5s")
+    enter(spooler, "add rose")
+    change_machine(left, machine => machine.ignores = "")
+    expect scenarios.becomes_true(2m, () => last_line(spooler).ends_with("trying again in 32s"))
+    change_machine(left, machine => machine.ignores = none)
+    enter(spooler, "pause 1\nretry 1")
+    expect last_line(spooler).ends_with("thread left red")
+  })
+}
+
 test "a pause is refused for a job that's missing, hasn't started or is held" {
   in_workshop(() => {
     change_machine(left, machine => machine.ignores = "load")
