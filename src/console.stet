@@ -92,6 +92,8 @@ fn refusal(id: JobId, obstacle: Obstacle) -> Refusal {
     :finished => "job {id} is finished"
     :not_started => "job {id} hasn't started"
     :already_held => "job {id} is already held"
+    :not_paused => "job {id} has to be paused first"
+    :past(highest) => "job {id} can't be wound past stitch {highest}"
   }
 
   Refusal { message }

@@ -18,14 +18,29 @@ pub type Hold =
   | damaged_copy
   | unreachable
   | paused
+  | wind_refused(Size)
 
-// A job is `rechecking` from when the operator releases it until its machine next reports.
-type Stage = active | held(Hold) | rechecking
+// A job is `rechecking` from when the operator releases it until its machine next reports. It's
+// `winding` from when they name a stitch until its machine acknowledges that.
+type Stage = active | held(Hold) | rechecking | winding(Size)
 
-pub type Status = loading | needs_thread(Word) | sewing | held(Hold) | rechecking | finished
+pub type Status =
+  | loading
+  | needs_thread(Word)
+  | sewing
+  | held(Hold)
+  | rechecking
+  | winding(Size)
+  | finished
 
-// Why the operator can't pause a job.
-pub type Obstacle = no_job | finished | not_started | already_held
+// Why the operator can't pause or wind a job.
+pub type Obstacle =
+  | no_job
+  | finished
+  | not_started
+  | already_held
+  | not_paused
+  | past(highest: Size)
 
 // A Job is saved, so its fields have no defaults, which would stand in for parts that were lost.
 pub type Job {
@@ -41,8 +56,15 @@ pub type Job {
   // The stitch at which the operator confirmed the thread that's in use. It's only saved if they
   // have.
   pub readonly confirmed_at: Size?,
+  // The furthest checkpoint that the job has reached. It's only saved while the job is behind it.
+  pub readonly wound_from: Size?,
 }
   claim @sewn <= @sent <= @order.outline.size
+  claim if @wound_from is some(furthest) { @sewn < furthest <= @order.outline.size }
+  // A wind is to a stitch of the design that the job has reached, and no thread outlasts it.
+  claim if @stage is :winding(stitch) {
+    stitch <= @furthest() and stitch < @order.outline.size and @is_loaded and @confirmed_at is none
+  }
   // An outstanding batch doesn't cross a thread change.
   claim every change in @order.outline.changes { not (@sewn < change.at < @sent) }
   // A confirmation doesn't outlast its thread.
@@ -68,8 +90,20 @@ pub type Job {
 pub Job is Json
 
 pub fn Job.new(order: Order, machine: Word) -> Job {
-  Job { order, machine, stage: :active, is_loaded: false, sewn: 0, sent: 0, confirmed_at: none }
+  Job {
+    order,
+    machine,
+    stage: :active,
+    is_loaded: false,
+    sewn: 0,
+    sent: 0,
+    confirmed_at: none,
+    wound_from: none,
+  }
 }
+
+// The furthest checkpoint that the job has ever reached.
+pub fn Job.furthest(self) -> Size { @wound_from else @sewn }
 
 // Whether the design has this stitch in this color: some change to it comes at or before the
 // stitch, and no other comes between them.
@@ -91,6 +125,7 @@ pub fn Job.status(self) -> Status {
   claim match result {
     :held(reason) => @stage == :held(reason)
     :rechecking => @stage is :rechecking
+    :winding(stitch) => @stage == :winding(stitch)
     :loading => @stage is :active and not @is_loaded
     :needs_thread(_) => is_under_way and has_stitches_left and @confirmed_at is none
     :sewing => is_under_way and has_stitches_left and @confirmed_at is not none
@@ -100,6 +135,7 @@ pub fn Job.status(self) -> Status {
   match @stage {
     :held(reason) => :held(reason)
     :rechecking => :rechecking
+    :winding(stitch) => :winding(stitch)
     :active if not @is_loaded => :loading
     :active if @sewn == @order.outline.size => :finished
     :active if @confirmed_at is none => :needs_thread(color_at(@order.outline, @sewn))
@@ -242,12 +278,13 @@ pub fn Job.hear(edit self, report: Report, asked: Request, batch_size: BatchSize
 
   // The hold stays, but a machine that has come back says what became of the outstanding batch.
   if @stage is :held(_) {
-    if report.machine == @machine {
-      sewn = @acknowledged_by(report, asked) catch _ { @sewn }
-      (@sewn, @sent, @confirmed_at) = (sewn, sewn, none)
-    }
-
+    @settle(report, asked)
     return none
+  }
+
+  if @stage is :winding(stitch) {
+    @settle(report, asked)
+    return @wind_machine(stitch, report, asked)
   }
 
   @stage = :active
@@ -261,10 +298,45 @@ pub fn Job.hear(edit self, report: Report, asked: Request, batch_size: BatchSize
     @confirmed_at = none
   }
 
-  (@is_loaded, @sewn, @sent) = (true, sewn, sewn)
+  @is_loaded = true
+  @move_to(sewn)
   if @status() is not :sewing { return none }
   @sent = batch_end(@order.outline, @sewn, batch_size)
   :sew(Batch { start: @checkpoint(), to: @sent })
+}
+
+// Makes this stitch the checkpoint, with no batch outstanding.
+fn Job.move_to(edit self, stitch: Size) {
+  furthest = @furthest()
+  (@sewn, @sent) = (stitch, stitch)
+  @wound_from = if stitch < furthest { furthest } else { none }
+}
+
+// If the report is from the job's own machine, counts the outstanding batch or forgets it.
+fn Job.settle(edit self, report: Report, asked: Request) {
+  if report.machine != @machine { return }
+  sewn = @acknowledged_by(report, asked) catch _ { @sewn }
+  @confirmed_at = none
+  @move_to(sewn)
+}
+
+// Returns the request to wind to `stitch`, unless the report completes the wind or holds the job.
+fn Job.wind_machine(edit self, stitch: Size, report: Report, asked: Request) -> Request? {
+  target = Checkpoint { ..@checkpoint(), sewn: stitch }
+  if report.machine != @machine {
+    @hold(:other_machine(report.machine))
+  } else if asked == :wind(target) and report.checkpoint == target {
+    @stage = :active
+    @move_to(stitch)
+  } else if asked == :wind(target) {
+    @hold(:wind_refused(stitch))
+  } else if report.checkpoint is some(at) and (at.job != target.job or at.digest != target.digest) {
+    @hold(:other_design)
+  } else {
+    return :wind(target)
+  }
+
+  none
 }
 
 // Returns false unless the job is waiting for this color.
@@ -306,6 +378,17 @@ pub fn Job.pause(edit self) -> Obstacle? {
   if not @is_loaded { return :not_started }
   if @stage is :held(_) { return :already_held }
   @hold(:paused)
+  none
+}
+
+// Returns none once the job is being wound to this stitch. The checkpoint doesn't move yet.
+pub fn Job.wind(edit self, stitch: Size) -> Obstacle? {
+  if @status() is :finished { return :finished }
+  if not @is_loaded { return :not_started }
+  if @status() is :sewing | :rechecking { return :not_paused }
+  highest = min(@furthest(), @order.outline.size - 1)
+  if stitch > highest { return :past(highest) }
+  (@stage, @confirmed_at) = (:winding(stitch), none)
   none
 }
 

@@ -173,3 +173,92 @@ test "a held job keeps its first reason" {
   job.hold(:unreachable)
   expect job.status() == :held(:other_stitch(4))
 }
+
+fn wind(stitch: Size) -> Request { :wind(Checkpoint { job: 7, digest: "abc", sewn: stitch }) }
+
+// The last two red stitches are still outstanding.
+fn job_being_wound_to(stitch: Size) -> Job {
+  var job = job_in_mid_batch()
+  expect job.pause() is none and job.wind(stitch) is none
+  job
+}
+
+fn first_report_of_wind(report: Report) -> (Request?, Status, Size, Size) {
+  var job = job_being_wound_to(1)
+  next = job.hear(report, each(:status, sew(3, 5)), 3)
+  (next, job.status(), job.sewn, job.sent)
+}
+
+test first_report_of_wind {
+  at(5)                   => (wind(1), :winding(1), 5, 5)
+  at(4)                   => (wind(1), :winding(1), 3, 3)
+  at(3)                   => (wind(1), :winding(1), 3, 3)
+  at(1)                   => (wind(1), :winding(1), 3, 3)
+  at(99)                  => (wind(1), :winding(1), 3, 3)
+  idle()                  => (wind(1), :winding(1), 3, 3)
+  at(5, job: 8)           => (none, :held(:other_design), 3, 3)
+  at(5, digest: "abd")    => (none, :held(:other_design), 3, 3)
+  at(5, machine: "right") => (none, :held(:other_machine("right")), 3, 5)
+}
+
+fn answer_to_wind(report: Report) -> (Status, Size) {
+  var job = job_being_wound_to(1)
+  expect job.hear(at(5), :status, 3) == wind(1)
+  expect job.hear(report, wind(1), 3) is none and job.furthest() == 5
+  (job.status(), job.sewn)
+}
+
+test answer_to_wind {
+  at(1)                   => (:needs_thread("red"), 1)
+  at(2)                   => (:held(:wind_refused(1)), 5)
+  at(5)                   => (:held(:wind_refused(1)), 5)
+  idle()                  => (:held(:wind_refused(1)), 5)
+  at(1, job: 8)           => (:held(:wind_refused(1)), 5)
+  at(1, digest: "abd")    => (:held(:wind_refused(1)), 5)
+  at(1, machine: "right") => (:held(:other_machine("right")), 5)
+}
+
+test "only the answer for the stitch last named completes a wind" {
+  var job = job_being_wound_to(1)
+  expect job.hear(at(5), :status, 3) == wind(1) and job.wind(2) is none
+  expect job.hear(each(at(1), at(2), idle()), wind(1), 3) == wind(2) and job.sewn == 5
+  expect job.hear(at(2), wind(2), 3) is none and job.sewn == 2
+}
+
+test "a hold drops a wind, even one that the machine has carried out" {
+  var job = job_being_wound_to(1)
+  expect job.hear(at(5), :status, 3) == wind(1)
+  job.hold(each(:paused, :unreachable, :damaged_copy))
+  expect job.hear(at(1), wind(1), 3) is none and job.sewn == 5
+  expect job.release() and job.hear(at(1), :status, 3) is none
+  expect job.status() == :held(:other_stitch(1))
+}
+
+fn Job.wind_and_answer(edit self, stitch: Size) {
+  expect @wind(stitch) is none and @hear(at(@sent), :status, 3) == wind(stitch)
+  expect @hear(at(stitch), wind(stitch), 3) is none and @sewn == stitch
+}
+
+test "a job can be wound as far as it has ever been, and no further" {
+  var job = job_being_wound_to(3)
+  expect job.wind(4) == :past(3)  // The outstanding batch may not have been sewn.
+  job.wind_and_answer(0)
+  expect job.wind(6) == :past(5)
+
+  expect job.confirm_thread("red") and job.hear(at(0), :status, 3) == sew(0, 3)
+  expect job.wind(0) == :not_paused and job.pause() is none
+  job.wind_and_answer(5)
+  expect job.status() == :needs_thread("green") and job.wound_from is none
+}
+
+test "a job that's wound back over a thread change stops there again" {
+  var job = job_in_mid_batch()
+  expect job.hear(at(5), sew(3, 5), 3) is none and job.confirm_thread("green")
+  expect job.hear(at(5), :status, 3) == sew(5, 7) and job.pause() is none
+  expect job.hear(at(7), sew(5, 7), 3) is none and job.wind(7) == :past(6)
+
+  job.wind_and_answer(4)
+  expect not job.confirm_thread("green") and job.confirm_thread("red")
+  expect job.hear(at(4), :status, 3) == sew(4, 5)
+  expect job.hear(at(5), sew(4, 5), 3) is none and job.status() == :needs_thread("green")
+}

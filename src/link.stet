@@ -5,9 +5,9 @@ import json { Json }
 import net
 import streams
 import tasks
-import ./design { Design, Word }
-import ./job { BatchSize }
-import ./protocol { Batch, Report, Request }
+import ./design { Design, Stitch, Word }
+import ./job { BatchSize, Status }
+import ./protocol { Checkpoint, Report, Request }
 import ./screen { say }
 import ./shop { Shop }
 import ./store { Saved, Store }
@@ -32,7 +32,7 @@ type Link {
   store: read Store,
   machine: read Machine,
   pace: Pace,
-  // The design that the last batch came from.
+  // The design that the last batch or wind came from.
   design: Design? = none,
   failures: Int = 0,
 }
@@ -196,65 +196,84 @@ fn ask(
   protocol.parse_report(lines.line()) else fail Dropped { reason: "its answer isn't a report" }
 }
 
-// Returns none if a batch can't be sent after all.
+// Returns none if a batch or a wind can't be sent after all.
 fn Link.line_for(edit self, request: Request) -> Text? {
+  // The stitches come from the design that has just been checked for this request.
   claim if succeeds {
     match request {
       :status => result == "status\n"
       :load(job, digest) => result == "load {job} {digest}\n"
-      :sew(batch) =>
-        last Link.line_for_batch(_, made_for) returned line and made_for == batch and line == result
+      :sew(batch) => if result is some(line) {
+        last Link.prepare(_, at, status) returned true
+          and at == batch.start
+          and status is :sewing
+          and last protocol.sew_line(made_for, stitches) returned made
+          and (made_for, made) == (batch, line)
+          and @design is some(design)
+          and stitches == design.stitches
+      }
+      :wind(to) => if result is some(line) {
+        last Link.prepare(_, at, status) returned true
+          and at == to
+          and status == :winding(to.sewn)
+          and last protocol.wind_line(made_for, stitches) returned made
+          and (made_for, made) == (to, line)
+          and @design is some(design)
+          and stitches == design.stitches
+      }
     }
   }
 
   match request {
     :status => protocol.status_line
     :load(job, digest) => protocol.load_line(job, digest)
-    :sew(batch) => @line_for_batch(batch)
+    :sew(batch) if @prepare(batch.start, :sewing) => protocol.sew_line(batch, @stitches())
+    :wind(to) if @prepare(to, :winding(to.sewn)) => protocol.wind_line(to, @stitches())
+    :sew(_) | :wind(_) => none
   }
 }
 
-fn Link.line_for_batch(edit self, batch: Batch) -> Text? {
-  // The stitches come from the design that the batch names, whichever one was cached before.
-  claim if succeeds and result is some(line) {
-    @design is some(design)
-      and design.outline.digest == batch.start.digest
-      and last protocol.sew_line(made_for, stitches) returned made
-      and (made_for, made) == (batch, line)
-      and stitches == design.stitches
-  }
+fn Link.stitches(self) -> [Stitch] { (@design else panic("it has been prepared")).stitches }
 
-  // After any read, the machine still has a job, whose thread changes are the design's.
-  claim if succeeds and result is not none {
+// Gets the design that a request names ready. Returns false if the request mustn't be sent, as when
+// its job no longer has this status.
+fn Link.prepare(edit self, at: Checkpoint, status: Status) -> Bool {
+  // It's the design that the request names, whichever one was cached before.
+  claim if succeeds and result { @design?.outline.digest == at.digest }
+
+  // After any read, the machine still has a job with this status, whose thread changes are the
+  // design's.
+  claim if succeeds and result {
     last Saved.get returned shop
       and shop.jobs.any(
-        job => job.machine == @machine.name and job.order.outline == @design?.outline
+        job => job.machine == @machine.name
+          and job.order.outline == @design?.outline
+          and job.status() == status
       )
       and after Store.read_copy returned _ { Saved.get called }
   }
 
   // A read that a shutdown cut short isn't taken for a damaged copy.
   claim before Shop.hold(_, held, _) {
-    held == batch.start.job
+    held == at.job
       and last is_shutting_down returned false
       and after Store.read_copy returned _ { is_shutting_down returned false }
   }
 
-  id = batch.start.job
-  if @design?.outline.digest != batch.start.digest { @design = @store.read_copy(id) }
+  if @design?.outline.digest != at.digest { @design = @store.read_copy(at.job) }
 
   // A shutdown may have cut that read short, or the operator may have stopped the job by now.
-  if is_shutting_down() or Saved.stopping() == id { return none }
+  if is_shutting_down() or Saved.stopping() == at.job { return false }
   shop = Saved.get()
-  job = try shop.job_on(@machine.name)
-  if job.status() is not :sewing { return none }
+  job = shop.job_on(@machine.name) else return false
+  if job.status() != status { return false }
 
   if @design is some(design)
       and design.outline == job.order.outline
-      and design.outline.digest == batch.start.digest {
-    return protocol.sew_line(batch, design.stitches)
+      and design.outline.digest == at.digest {
+    return true
   }
 
-  @store.change((edit now) => now.hold(id, :damaged_copy))
-  none
+  @store.change((edit now) => now.hold(at.job, :damaged_copy))
+  false
 }

@@ -13,7 +13,8 @@ pub data Report { machine: Word, checkpoint: Checkpoint? }
 // The stitches from `start`, up to but not including number `to`.
 pub data Batch { start: Checkpoint, to: Size }
 
-pub type Request = status | load(job: JobId, digest: Word) | sew(Batch)
+// `wind` asks the machine to take that job and design, and move to that stitch without sewing.
+pub type Request = status | load(job: JobId, digest: Word) | sew(Batch) | wind(Checkpoint)
 
 pub const status_line = "status\n"
 
@@ -33,6 +34,12 @@ pub fn sew_line(batch: Batch, stitches: [Stitch]) -> Text {
   if not (batch.start.sewn <= batch.to <= stitches.size) { panic("a batch is within its design") }
   for stitch in stitches[batch.start.sewn..batch.to] { line.add(" {stitch.x},{stitch.y}") }
   line + "\n"
+}
+
+// The line has the next stitch to sew, which is where the hoop has to go.
+pub fn wind_line(to: Checkpoint, stitches: [Stitch]) -> Text {
+  stitch = stitches.get(to.sewn) else panic("a wind is within its design")
+  "wind {to.job} {to.digest} {to.sewn} {stitch.x},{stitch.y}\n"
 }
 
 // Reads "NAME idle" or "NAME at JOB DIGEST SEWN".

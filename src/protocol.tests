@@ -9,6 +9,11 @@ test "a batch has just its own stitches" {
   expect sew_line(batch, stitches) == "sew 7 abc 1 1,-2 3,4\n"
 }
 
+test "a wind has the next stitch to sew" {
+  stitches = [Stitch { x: 0, y: 0 }, Stitch { x: 1, y: -2 }, Stitch { x: 3, y: 4 }]
+  expect wind_line(Checkpoint { job: 7, digest: "abc", sewn: 1 }, stitches) == "wind 7 abc 1 1,-2\n"
+}
+
 test "a report is read as it was written" (job: JobId, sewn: Size) {
   expect parse_report("left idle") == Report { machine: "left", checkpoint: none }
   expect parse_report("left at {job} abc {sewn}")

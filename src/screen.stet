@@ -57,6 +57,7 @@ pub fn show_job(job: Job) {
     :held(reason) =>
       "is HELD {place}: {explain(reason)}. Type retry {job.order.id} or cancel {job.order.id}"
     :rechecking => "will be checked again {place}"
+    :winding(stitch) => "is being wound to stitch {stitch} of {job.order.outline.size}"
     :finished => "is finished"
   }
 
@@ -73,6 +74,7 @@ fn explain(reason: Hold) -> Text {
     :damaged_copy => "the spooler's copy of the design is damaged or can't be read"
     :unreachable => "the machine stopped answering"
     :paused => "the operator paused it"
+    :wind_refused(stitch) => "the machine didn't wind to stitch {stitch}"
   }
 }
 
