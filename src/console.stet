@@ -12,6 +12,7 @@ type Command =
   | add(file: Text)
   | thread(machine: Text, color: Text)
   | pause(JobId)
+  | wind(JobId, stitch: Size)
   | retry(JobId)
   | cancel(JobId)
   | status
@@ -19,20 +20,26 @@ type Command =
 
 type Refusal { message: Text }
 
-const help =
-  "commands: add FILE, thread MACHINE COLOR, pause JOB, retry JOB, cancel JOB, status, quit"
+const help = "commands: add FILE, thread MACHINE COLOR, pause JOB, wind JOB STITCH, retry JOB, cancel JOB, status, quit"
 
 fn parse(line: Str) -> Command? {
   match line.words().list() {
     ["add", _, ..] => :add(line.trim().trim_prefix("add").trim())  // The name may have spaces.
     ["thread", machine, color] => :thread(machine, color)
     ["pause", id] => :pause(try protocol.parse_job_id(id))
+    ["wind", id, stitch] => :wind(try protocol.parse_job_id(id), try parse_stitch(stitch))
     ["retry", id] => :retry(try protocol.parse_job_id(id))
     ["cancel", id] => :cancel(try protocol.parse_job_id(id))
     ["status"] => :status
     ["help"] => :help
     else => none
   }
+}
+
+// A number that's too large to read is past the end of any design, and is refused as such.
+fn parse_stitch(word: Str) -> Size? {
+  if not word.bytes.all(byte => byte.is_digit()) { return none }
+  Size.of(word.parse_digits(10) else Int.max_value()) else Size.largest()
 }
 
 // Carries out commands until `quit`, the end of the input or a cancel. Returns false if any of them
@@ -54,12 +61,13 @@ pub fn run(store: Store, designs: Path) -> Bool {
 }
 
 fn carry_out(store: Store, designs: Path, line: Str) {
-  // Nothing is confirmed, paused, retried or canceled but what this line names.
+  // Nothing is confirmed, paused, wound, retried or canceled but what this line names.
   claim before Shop.confirm_thread(_, machine, color) {
     parse(line) is some(:thread(named, typed)) and named == machine and typed == color
   }
 
   claim before Shop.pause(_, id) { parse(line) == :pause(id) }
+  claim before Shop.wind(_, id, stitch) { parse(line) == :wind(id, stitch) }
   claim before Shop.release(_, id) { parse(line) == :retry(id) }
   claim before Shop.cancel(_, id) { parse(line) == :cancel(id) }
 
@@ -74,6 +82,7 @@ fn carry_out(store: Store, designs: Path, line: Str) {
     :pause(id) => if store.stop(id, (edit shop) => shop.pause(id)) is some(obstacle) {
       fail refusal(id, obstacle)
     }
+    :wind(id, stitch) => wind(store, id, stitch)
     :retry(id) => if not store.change((edit shop) => shop.release(id)) {
       fail Refusal { message: "job {id} isn't held" }
     }
@@ -84,6 +93,19 @@ fn carry_out(store: Store, designs: Path, line: Str) {
     :status => screen.show_shop(Saved.get())
     :help => say(help)
   }
+}
+
+fn wind(store: Store, id: JobId, stitch: Size) {
+  obstacle = store.change((edit shop) => {
+    // Naming the same stitch again changes nothing, so it wouldn't be shown otherwise.
+    for job in shop.jobs {
+      if job.order.id == id and job.status() == :winding(stitch) { screen.show_job(job) }
+    }
+
+    shop.wind(id, stitch)
+  })
+
+  if obstacle is some(found) { fail refusal(id, found) }
 }
 
 fn refusal(id: JobId, obstacle: Obstacle) -> Refusal {

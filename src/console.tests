@@ -8,6 +8,9 @@ test parse {
   "  thread  Left   Red " => :thread("Left", "Red")
   "pause 12"              => :pause(12)
   "pause"                 => none
+  "wind 12 04"            => :wind(12, 4)
+  "wind 12 +4"            => none
+  "wind 12 4 5"           => none
   "retry 12"              => :retry(12)
   "cancel 12"             => :cancel(12)
   "thread left"           => none

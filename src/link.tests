@@ -148,7 +148,7 @@ test "a machine that stops inside a batch is held, however often it's retried" {
       wait(1m)
       expect sewn(1) == 4
         and last_line(spooler)
-          == "left: job 1 (rose) is HELD at stitch 3 of 7: the machine is at stitch 4. Type retry 1 or cancel 1"
+          == "left: job 1 (rose) is HELD at stitch 3 of 7: the machine is at stitch 4. Type retry 1, wind 1 STITCH or cancel 1"
       enter(spooler, "retry 1")
     }
 

@@ -54,8 +54,11 @@ pub fn show_job(job: Job) {
       "is waiting {place}. {steps}, and type: thread {job.machine} {color}"
     }
     :sewing => "is sewing {place}"
-    :held(reason) =>
-      "is HELD {place}: {explain(reason)}. Type retry {job.order.id} or cancel {job.order.id}"
+    :held(reason) => {
+      id = job.order.id
+      choices: Text = if job.is_loaded { "retry {id}, wind {id} STITCH" } else { "retry {id}" }
+      "is HELD {place}: {explain(reason)}. Type {choices} or cancel {id}"
+    }
     :rechecking => "will be checked again {place}"
     :winding(stitch) => "is being wound to stitch {stitch} of {job.order.outline.size}"
     :finished => "is finished"

@@ -256,10 +256,21 @@ pub fn Shop.hold(edit self, id: JobId, reason: Hold) {
   if @find_job(id) is some(at) and @jobs[at].status() is not :finished { @jobs[at].hold(reason) }
 }
 
+// Why a job that isn't on a machine can't be paused or wound.
+fn Shop.obstacle_off_machine(self, id: JobId) -> Obstacle {
+  if @has(id) { :not_started } else { :no_job }
+}
+
 // Returns none once the job is paused.
 pub fn Shop.pause(edit self, id: JobId) -> Obstacle? {
-  at = @find_job(id) else return if @has(id) { :not_started } else { :no_job }
+  at = @find_job(id) else return @obstacle_off_machine(id)
   @jobs[at].pause()
+}
+
+// Returns none once the job is being wound to this stitch.
+pub fn Shop.wind(edit self, id: JobId, stitch: Size) -> Obstacle? {
+  at = @find_job(id) else return @obstacle_off_machine(id)
+  @jobs[at].wind(stitch)
 }
 
 // Returns false unless that job is held.

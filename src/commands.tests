@@ -1,0 +1,178 @@
+// What `pause` and `wind` print, with no machines, starting from state that earlier spoolers saved.
+import server/scenarios { read_file, run_command, write_file }
+import ./main
+
+with scenarios
+
+const rose = "thread red\n0 0\n1 0\n2 0\n3 0\n4 0\nthread blue\n0 1\n1 1\n2 1\n3 1\n4 1\nend\n"
+const choices = "Type retry 1, wind 1 STITCH or cancel 1"
+
+fn order(id: Int) -> Text {
+  digest = "dae3e442fbad52a39e76a8cc2cb135b6a8f5a9a753c367bda0cd5a5a5e52dc1a"
+  changes = `[{"at":0,"color":"red"},{"at":5,"color":"blue"}]`
+  outline = "\{\"digest\":\"{digest}\",\"size\":10,\"changes\":{changes}}"
+  "\{\"id\":{id},\"name\":\"rose\",\"outline\":{outline}}"
+}
+
+// Jobs in these states are on the left and the right machine, and `queued` more follow them.
+fn with_jobs(states: [Str], queued: Size, scene: fn()) {
+  names = ["left", "right"]
+  jobs = List
+    .filled_by(
+      states.size,
+      i => "\{\"order\":{order(i + 1)},\"machine\":\"{names[i]}\",{states[i]}}",
+    )
+    .join(",")
+  queue = List.filled_by(queued, i => order(states.size + i + 1)).join(",")
+  next_id = states.size + queued + 1
+  saved = "\{\"next_id\":{next_id},\"queue\":[{queue}],\"jobs\":[{jobs}]}"
+  scenarios.run(main.main, autostart: false, files: [("designs/rose", rose)], () => {
+    write_file("state/jobs.json", saved)
+    for id in 1..next_id { write_file("state/job-{id}.copy", rose) }
+    scene()
+  })
+}
+
+fn output_of(input: Str, exit_code: Int) -> Text {
+  result = run_command("--designs designs --state state", input: input)
+  expect result.exit_code == exit_code and result.stderr == ""
+  result.stdout
+}
+
+test "a held job is wound, and the wind outlasts a restart until it's replaced or dropped" {
+  with_jobs([`"stage":{"held":{"other_stitch":7}},"is_loaded":true,"sewn":6,"sent":6`], 0, () => {
+    expect output_of("wind 1 4\nstatus\n", 0) == """
+      left: job 1 (rose) is HELD at stitch 6 of 10: the machine is at stitch 7. {choices}
+      left: not in the list of machines, so job 1 has to wait
+      left: job 1 (rose) is being wound to stitch 4 of 10
+      left: job 1 (rose) is being wound to stitch 4 of 10
+
+      """
+    expect output_of("retry 1\nthread left red\nwind 1 7\nwind 1 6\nwind 1 0\npause 1\n", 3) == """
+      left: job 1 (rose) is being wound to stitch 4 of 10
+      left: not in the list of machines, so job 1 has to wait
+      job 1 isn't held
+      left isn't waiting for red
+      job 1 can't be wound past stitch 6
+      left: job 1 (rose) is being wound to stitch 6 of 10
+      left: job 1 (rose) is being wound to stitch 0 of 10
+      left: job 1 (rose) is HELD at stitch 6 of 10: the operator paused it. {choices}
+
+      """
+  })
+}
+
+test "a job that's sewing or being checked again has to be paused before it's wound" {
+  with_jobs([`"stage":"active","is_loaded":true,"sewn":2,"sent":4,"confirmed_at":0`], 0, () => {
+    expect output_of("wind 1 9\npause 1\npause 1\nwind 1 4\n", 3) == """
+      left: job 1 (rose) is sewing at stitch 2 of 10
+      left: not in the list of machines, so job 1 has to wait
+      job 1 has to be paused first
+      left: job 1 (rose) is HELD at stitch 2 of 10: the operator paused it. {choices}
+      job 1 is already held
+      job 1 can't be wound past stitch 2
+
+      """
+    expect output_of("retry 1\nwind 1 2\npause 1\nwind 1 2\ncancel 1\nstatus\n", 3) == """
+      left: job 1 (rose) is HELD at stitch 2 of 10: the operator paused it. {choices}
+      left: not in the list of machines, so job 1 has to wait
+      left: job 1 (rose) will be checked again at stitch 2 of 10
+      job 1 has to be paused first
+      left: job 1 (rose) is HELD at stitch 2 of 10: the operator paused it. {choices}
+      left: job 1 (rose) is being wound to stitch 2 of 10
+      job 1 is canceled
+      there are no jobs
+
+      """
+  })
+}
+
+const waiting = `"stage":"active","is_loaded":true,"sewn":5,"sent":5`
+
+test "a job that's waiting for a thread is wound, and no other is" {
+  with_jobs([waiting, waiting], 0, () => {
+    expect output_of("wind 2 3\nthread left blue\nstatus\n", 0) == """
+      left: job 1 (rose) is waiting at stitch 5 of 10. Thread blue, and type: thread left blue
+      right: job 2 (rose) is waiting at stitch 5 of 10. Thread blue, and type: thread right blue
+      left: not in the list of machines, so job 1 has to wait
+      right: not in the list of machines, so job 2 has to wait
+      right: job 2 (rose) is being wound to stitch 3 of 10
+      left: job 1 (rose) is sewing at stitch 5 of 10
+      left: job 1 (rose) is sewing at stitch 5 of 10
+      right: job 2 (rose) is being wound to stitch 3 of 10
+
+      """
+  })
+}
+
+test "a job that's held at its end is wound to its last stitch at most, and a finished one isn't" {
+  held = `"stage":{"held":"unreachable"},"is_loaded":true,"sewn":10,"sent":10`
+  finished = `"stage":"active","is_loaded":true,"sewn":10,"sent":10,"confirmed_at":5`
+  with_jobs([held, finished], 0, () => {
+    expect output_of("wind 1 10\nwind 1 9\npause 2\nwind 2 9\n", 3) == """
+      left: job 1 (rose) is HELD at stitch 10 of 10: the machine stopped answering. {choices}
+      right: job 2 (rose) is finished
+      left: not in the list of machines, so job 1 has to wait
+      right: not in the list of machines, so job 2 has to wait
+      job 1 can't be wound past stitch 9
+      left: job 1 (rose) is being wound to stitch 9 of 10
+      job 2 is finished
+      job 2 is finished
+
+      """
+  })
+}
+
+test "a job that hasn't started is neither paused nor wound" {
+  loading = `"stage":"active","is_loaded":false,"sewn":0,"sent":0`
+  held = `"stage":{"held":"no_design"},"is_loaded":false,"sewn":0,"sent":0`
+  with_jobs([loading, held], 1, () => {
+    saved = read_file("state/jobs.json")
+    expect output_of([1, 2, 3, 4].map(id => "pause {id}\nwind {id} 0\n").join(""), 3) == """
+      left: job 1 (rose) is loading
+      right: job 2 (rose) is HELD at stitch 0 of 10: the machine has no design loaded. Type retry 2 or cancel 2
+      job 3 (rose) is queued, with 10 stitches
+      left: not in the list of machines, so job 1 has to wait
+      right: not in the list of machines, so job 2 has to wait
+      job 1 hasn't started
+      job 1 hasn't started
+      job 2 hasn't started
+      job 2 hasn't started
+      job 3 hasn't started
+      job 3 hasn't started
+      there is no job 4
+      there is no job 4
+
+      """
+    expect read_file("state/jobs.json") == saved
+  })
+}
+
+test "a stitch that isn't all digits gets the help line" {
+  help = "commands: add FILE, thread MACHINE COLOR, pause JOB, wind JOB STITCH, retry JOB, cancel JOB, status, quit"
+  with_jobs([`"stage":{"held":"no_design"},"is_loaded":true,"sewn":6,"sent":6`], 0, () => {
+    expect output_of("help\npause\nwind 1\nwind 1 -2\nwind 1 1,100\nwind left 4\nwind 1 04\n", 3)
+      == """
+        left: job 1 (rose) is HELD at stitch 6 of 10: the machine has no design loaded. {choices}
+        left: not in the list of machines, so job 1 has to wait
+        {List.filled(6, help).join("\n")}
+        left: job 1 (rose) is being wound to stitch 4 of 10
+
+        """
+  })
+}
+
+test "a stitch may have any number of digits, and naming it again shows the job again" {
+  with_jobs([waiting], 0, () => {
+    digits = each(17, 19, 40)
+    expect output_of("wind 1 {"9".repeat(digits)}\nwind 1 {"0".repeat(digits)}4\nwind 1 4\n", 3)
+      == """
+        left: job 1 (rose) is waiting at stitch 5 of 10. Thread blue, and type: thread left blue
+        left: not in the list of machines, so job 1 has to wait
+        job 1 can't be wound past stitch 5
+        left: job 1 (rose) is being wound to stitch 4 of 10
+        left: job 1 (rose) is being wound to stitch 4 of 10
+
+        """
+  })
+}
