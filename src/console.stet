@@ -96,7 +96,7 @@ fn carry_out(store: Store, designs: Path, line: Str) {
 }
 
 fn wind(store: Store, id: JobId, stitch: Size) {
-  obstacle = store.change((edit shop) => {
+  obstacle = store.stop(id, (edit shop) => {
     // Naming the same stitch again changes nothing, so it wouldn't be shown otherwise.
     for job in shop.jobs {
       if job.order.id == id and job.status() == :winding(stitch) { screen.show_job(job) }

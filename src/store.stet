@@ -19,7 +19,7 @@ pub const changed = tasks.Notify.new()
 // A change waits for the disk, so changes take turns.
 pub shared port Turn = semaphore.Semaphore
 
-// `stopping` is the job whose pause or cancel has been typed, but isn't saved yet.
+// `stopping` is the job whose pause, wind or cancel has been typed, but isn't saved yet.
 pub type Latest { shop: Shop, stopping: JobId? = none }
 
 fn Latest.get(self) -> Shop { @shop }
@@ -178,8 +178,8 @@ pub fn Store.add(self, name: Str, outline: Outline, file: [u8]) -> JobId {
   })
 }
 
-// Makes a change that stops this job. Its batches stop at once, though the save may have to wait
-// for its turn.
+// Makes a change that may stop this job. No batch or wind of it is sent from now until that's
+// saved, which may have to wait for its turn.
 pub fn Store.stop<R: Owned>(self, id: JobId, apply: fn(edit Shop) -> R fails io.Error) -> R {
   Saved.set_stopping(id)
   result = @change(apply)

@@ -33,7 +33,7 @@ pub const names: List<Text> = ["left", "right"]
 pub const left = 0
 pub const right = 1
 
-// What a machine does with its next batch.
+// What a machine does with its next batch or wind.
 pub type Mishap =
   | hangs_up_before
   | hangs_up_after
@@ -52,17 +52,22 @@ pub data FakeMachine {
   digest: Text = "",
   sewn: Int = 0,
   thread: Text = "",
-  is_sewing: Bool = false,
+  is_busy: Bool = false,
   connections: Int = 0,
   connected_at: List<Moment> = [],
   // Each request that it has been sent, and when.
   requests: List<(Text, Moment)> = [],
 }
 
-pub shared port Floor = Workshop { machine, set, accept, load, sew, garments }
+pub shared port Floor = Workshop { machine, set, accept, load, sew, wind, garments }
 
-// `garments` has how many stitches each job's garment has had.
-pub type Workshop { machines: List<FakeMachine>, garments: Map<Text, Int> = Map() }
+// `garments` has the stitch that each job's garment needs next, and `furthest` has the most that
+// this has ever been.
+pub type Workshop {
+  machines: List<FakeMachine>,
+  garments: Map<Text, Int> = Map(),
+  furthest: Map<Text, Int> = Map(),
+}
 
 pub fn Workshop.new() -> Workshop {
   Workshop { machines: names.map(name => FakeMachine { name }) }
@@ -93,6 +98,14 @@ fn Workshop.sew(edit self, index: Int, job: Str, digest: Str, stitch: Str) {
   expect machine.thread == color
   on_garment += 1
   machine.sewn += 1
+  @furthest[job] = max(@furthest.get(job) else 0, machine.sewn)
+}
+
+// The thread comes off, so a stitch that's sent before the operator puts one on fails the test.
+fn Workshop.wind(edit self, index: Int, job: Str, digest: Str, to: Int, stitch: Str) {
+  expect to <= (@furthest.get(job) else 0) and stitch == expected_stitch(digest, to).0
+  @machines[index] = FakeMachine { ..@machines[index], job, digest, sewn: to, thread: "" }
+  @garments[job] = to
 }
 
 pub fn change_machine(index: Int, change: nonblocking fn(edit FakeMachine)) {
@@ -106,21 +119,25 @@ pub fn drop_connection(index: Int) { change_machine(index, machine => machine.co
 
 fn obey(index: Int, request: Str) {
   words = request.words().list()
+  change_machine(index, machine => machine.is_busy = true)
   match words {
     ["status"] => {}
     ["load", job, digest] => Floor.load(index, job, digest)
     ["sew", job, digest, from, _, ..] => {
       expect from.to_int() == Floor.machine(index).sewn
-      change_machine(index, machine => machine.is_sewing = true)
       for stitch in words[4..] {
         _ = tasks.sleep(Floor.machine(index).stitch_time)
         Floor.sew(index, job, digest, stitch)
       }
-
-      change_machine(index, machine => machine.is_sewing = false)
+    }
+    ["wind", job, digest, to, stitch] => {
+      _ = tasks.sleep(Floor.machine(index).stitch_time)
+      Floor.wind(index, job, digest, to.to_int() else panic("not a stitch: {to}"), stitch)
     }
     else => panic("unknown request: {request}")
   }
+
+  change_machine(index, machine => machine.is_busy = false)
 }
 
 fn report(machine: FakeMachine) -> Text {
@@ -134,13 +151,14 @@ fn serve(index: Int, connection: net.Conn) {
   change_machine(index, machine => machine.connected_at.push(now))
   var lines = streams.LineReader.new(1000)
   while connection.next_line(edit lines) {
-    while Floor.machine(index).is_sewing and tasks.sleep(100ms) is :woke {}
+    while Floor.machine(index).is_busy and tasks.sleep(100ms) is :woke {}
     if Floor.machine(index).connections != number { return }  // A newer one has replaced it.
     request = lines.line().utf8_lossy()
     sent_at = Clock.now()
     change_machine(index, machine => machine.requests.push((request, sent_at)))
     if Floor.machine(index).ignores is some(start) and request.starts_with(start) { continue }
-    mishap = if request.starts_with("sew") { Floor.machine(index).mishap } else { none }
+    is_work = request.starts_with("sew") or request.starts_with("wind")
+    mishap = if is_work { Floor.machine(index).mishap } else { none }
     if mishap is not none { change_machine(index, machine => machine.mishap = none) }
     if mishap is some(:hangs_up_before) { return }
     if mishap is some(:stops_after_one_stitch) {
