@@ -63,7 +63,10 @@ pub type Job {
   claim if @wound_from is some(furthest) { @sewn < furthest <= @order.outline.size }
   // A wind is to a stitch of the design that the job has reached, and no thread outlasts it.
   claim if @stage is :winding(stitch) {
-    stitch <= @furthest() and stitch < @order.outline.size and @is_loaded and @confirmed_at is none
+    stitch <= (@wound_from else @sewn)
+      and stitch < @order.outline.size
+      and @is_loaded
+      and @confirmed_at is none
   }
   // An outstanding batch doesn't cross a thread change.
   claim every change in @order.outline.changes { not (@sewn < change.at < @sent) }

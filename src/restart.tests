@@ -190,27 +190,104 @@ type Step =
 
 type Steps = List<Step> where it.size <= 12
 
+fn take_step(edit spooler: HostProcess, step: Step) {
+  match step {
+    :attend => attend(spooler, 2)
+    :pause(half_seconds) => wait(500ms * half_seconds)
+    :lose_batch(side) => change_machine(side, machine => machine.mishap = :hangs_up_before)
+    :lose_answer(side) => change_machine(side, machine => machine.mishap = :hangs_up_after)
+    :drop(side) => workshop.drop_connection(side)
+    :restart(how) => {
+      stop(spooler, how)
+      spooler = start_spooler(two_machines)
+    }
+  }
+}
+
 test "drops and restarts in any order leave every job sewn exactly once" (steps: Steps) {
   in_workshop(() => {
     var spooler = start_spooler(two_machines)
     enter(spooler, "add tulip\nadd rose\nadd rose")
     attend(spooler, 1)
-    for step in steps {
-      match step {
-        :attend => attend(spooler, 2)
-        :pause(half_seconds) => wait(500ms * half_seconds)
-        :lose_batch(side) => change_machine(side, machine => machine.mishap = :hangs_up_before)
-        :lose_answer(side) => change_machine(side, machine => machine.mishap = :hangs_up_after)
-        :drop(side) => workshop.drop_connection(side)
-        :restart(how) => {
-          stop(spooler, how)
-          spooler = start_spooler(two_machines)
-        }
-      }
-    }
-
+    for step in steps { take_step(edit spooler, step) }
     attend(spooler, 20)
     expect not spooler.stdout().contains("HELD")
     expect [1, 2, 3].all(job => sewn(job) == 7)
+  })
+}
+
+// Plays an operator who answers any hold by winding the job to the stitch that its garment needs,
+// or to the checkpoint if that's earlier.
+fn attend_and_wind(spooler: HostProcess, rounds: Int) {
+  for _ in 0..rounds {
+    for name in names {
+      latest =
+        spooler.stdout().lines().last_where(line => line.starts_with("{name}: job")) else continue
+      [_, _, job, _, "is", "HELD", _, _, checkpoint, ..] = latest.words().list() else continue
+      needed = Floor.garments().get(job) else 0
+      stitch = min(min(needed, checkpoint.to_int() else panic("{latest}")), 6)
+      enter(spooler, if latest.contains("STITCH") { "wind {job} {stitch}" } else { "retry {job}" })
+    }
+
+    attend(spooler, 1)
+  }
+}
+
+test "whatever fails while jobs are paused and wound, no stitch is skipped or in the wrong thread" {
+  in_workshop(() => {
+    first = start_spooler(two_machines)
+    enter(first, "add rose\nadd tulip")
+    attend(first, 3)
+    simulate(() => {
+      enter(first, "pause 1\nwind 1 2\npause 2\nwind 2 0")
+      attend_and_wind(first, 2)
+    })
+
+    kill()
+    second = start_spooler(two_machines)
+    attend_and_wind(second, 16)
+    enter(second, "status")
+    expect last_line(second) == "there are no jobs" and sewn(1) == 7 and sewn(2) == 7
+  })
+}
+
+type Stitch = Int where 0 <= it <= 7
+
+type Rescue =
+  | step(Step)
+  | pause(Side)
+  | wind(Side, Stitch)
+  | pause_and_wind(Side, Stitch)
+  | retry(Side)
+  | lose_place(Side)
+  | break_thread(Side)
+
+type Rescues = List<Rescue> where it.size <= 12
+
+test "pauses, winds, mishaps and restarts in any order leave every job finished with no gap" (
+  rescues: Rescues,
+) {
+  in_workshop(() => {
+    var spooler = start_spooler(two_machines)
+    enter(spooler, "add tulip\nadd rose")
+    attend(spooler, 2)
+    for rescue in rescues {
+      match rescue {
+        :step(step) => take_step(edit spooler, step)
+        :pause(side) => enter(spooler, "pause {side + 1}")
+        :wind(side, stitch) => enter(spooler, "wind {side + 1} {stitch}")
+        :pause_and_wind(side, stitch) =>
+          enter(spooler, "pause {side + 1}\nwind {side + 1} {stitch}")
+        :retry(side) => enter(spooler, "retry {side + 1}")
+        :lose_place(side) =>
+          change_machine(side, machine => if not machine.is_busy { machine.job = none })
+        :break_thread(side) =>
+          change_machine(side, machine => machine.mishap = :stops_after_one_stitch)
+      }
+    }
+
+    attend_and_wind(spooler, 30)
+    enter(spooler, "status")
+    expect last_line(spooler) == "there are no jobs" and sewn(1) == 7 and sewn(2) == 7
   })
 }
