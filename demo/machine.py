@@ -20,6 +20,8 @@ def obey(words):
     global loaded, sewn
     if words[0] == "load":
         loaded, sewn = words[1:3], 0
+    elif words[0] == "wind":
+        loaded, sewn = words[1:3], int(words[3])  # A real one would move its hoop to words[4].
     elif words[0] == "sew" and words[1:3] == loaded and int(words[3]) == sewn:
         for stitch in words[4:]:
             if stitch_time:
