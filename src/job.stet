@@ -76,13 +76,21 @@ pub type Job {
   }
   claim every method { @order == old @order and @machine == old @machine }
   claim every method except [hear] { @is_loaded == old @is_loaded }
-  // Only a machine's report moves the checkpoint.
-  claim every method except [hear] { @sewn == old @sewn and @sent <= old @sent }
+  // Only a machine's report moves the checkpoint. The other three are private parts of `hear`.
+  claim every method except [hear, move_to, settle, wind_machine] {
+    @sewn == old @sewn and @sent <= old @sent
+  }
+  // The furthest checkpoint is never forgotten, and only a checkpoint raises it.
+  claim every method { @furthest() == max(old @furthest(), @sewn) }
+  // Only the operator names a stitch to wind to.
+  claim every method except [wind] {
+    if @stage is :winding(_) { @stage == old @stage }
+  }
   // Only the operator confirms a thread or ends a hold.
   claim every method except [confirm_thread] {
     @confirmed_at is none or @confirmed_at == old @confirmed_at
   }
-  claim every method except [release] {
+  claim every method except [release, wind] {
     if old @stage is :held(_) { @stage == old @stage }
   }
   // However a hold comes about, the thread has to be confirmed again.
@@ -200,6 +208,19 @@ pub spec fn Job.is_reported_at(self, report: Report, stitch: Int) -> Bool {
     and at.sewn == stitch
 }
 
+// Whether this is the request to wind this job, in its design, to the stitch that was last named.
+pub spec fn Job.is_wind_for_it(self, request: Request) -> Bool {
+  request is :wind(to)
+    and to.job == @order.id
+    and to.digest == @order.outline.digest
+    and @stage == :winding(to.sewn)
+}
+
+// Whether the report is the answer to that request, and acknowledges its stitch.
+pub spec fn Job.is_wound_by(self, report: Report, asked: Request) -> Bool {
+  @is_wind_for_it(asked) and @stage is :winding(stitch) and @is_reported_at(report, stitch)
+}
+
 // Takes the machine's answer to `asked`, and returns what to send it next, if anything. This is the
 // only source of batches, so each one directly follows a report that agreed.
 pub fn Job.hear(edit self, report: Report, asked: Request, batch_size: BatchSize) -> Request? {
@@ -214,9 +235,43 @@ pub fn Job.hear(edit self, report: Report, asked: Request, batch_size: BatchSize
       and @sewn < @sent <= @sewn + batch_size
   }
 
-  // No stitch is skipped or sewn twice: the checkpoint stays, or moves over the outstanding batch.
-  claim @sewn == old @sewn or (@sewn == old @sent and report.checkpoint?.sewn == @sewn)
-  claim @sent <= old @sent or result is some(:sew(_))
+  // The checkpoint stays, moves over the outstanding batch, or moves to the stitch that the
+  // operator last named, once the machine has answered the request for that from there.
+  spec is_winding = old @stage is :winding(_)
+  spec answers_wind = old @is_wind_for_it(asked)
+  spec completes_wind = old @is_wound_by(report, asked)
+  spec is_at_checkpoint = old @is_reported_at(report, @sewn)
+  spec is_at_batch_end = old @is_reported_at(report, @sent)
+  claim if completes_wind {
+    old @stage == :winding(@sewn) and @sent == @sewn and @status() is :needs_thread(_)
+  } else {
+    @sewn == if is_at_batch_end { old @sent } else { old @sewn }
+  }
+
+  claim @sent <= old @sent or result is some(:sew(_)) or completes_wind
+
+  // No stitch is skipped: the job only reaches new ground when its machine says that it has sewn a
+  // batch that began on old ground.
+  claim @sewn <= old @furthest() or (@sewn == old @sent and is_at_batch_end)
+
+  // A wind is only asked for if the operator wants it, with no batch outstanding, and it never
+  // replaces another job or design.
+  spec can_be_wound = report.machine == old @machine
+    and (report.checkpoint is none
+      or (report.checkpoint is some(at) and old @is_reported_at(report, at.sewn)))
+  claim (result is some(:wind(_))) == (is_winding and can_be_wound and not answers_wind)
+  claim if result is some(:wind(to)) { @is_wind_for_it(:wind(to)) and @sent == @sewn }
+
+  // Any other report holds a job that's being wound.
+  claim if is_winding and not completes_wind and result is not some(:wind(_)) {
+    result is none and match @stage {
+      :held(:other_machine(name)) => name == report.machine and name != @machine
+      :held(:wind_refused(stitch)) =>
+        report.machine == @machine and answers_wind and old @stage == :winding(stitch)
+      :held(:other_design) => report.machine == @machine and not answers_wind
+      else => false
+    }
+  }
 
   // No stitch is sent in the wrong thread.
   claim if result is some(:sew(batch)) {
@@ -225,18 +280,20 @@ pub fn Job.hear(edit self, report: Report, asked: Request, batch_size: BatchSize
       and every change in @order.outline.changes { not (at < change.at < batch.to) }
   }
 
-  // Once the design is loaded, any other report holds the job, and it's never loaded over.
-  spec is_at_checkpoint = old @is_reported_at(report, @sewn)
-  spec is_at_batch_end = old @is_reported_at(report, @sent)
+  // Once the design is loaded, any other report holds a job that isn't being wound, and it's never
+  // loaded over.
   spec agrees = is_at_checkpoint or is_at_batch_end
-  claim if old @is_loaded and not agrees { @stage is :held(_) and @sewn == old @sewn }
+  claim if old @is_loaded and not is_winding and not agrees {
+    @stage is :held(_) and @sewn == old @sewn
+  }
+
   claim if old @is_loaded { @is_loaded and result is not some(:load(_, _)) }
   claim if @stage is :held(_) { result is none }
   claim if old @stage is :held(_) and report.machine != @machine { self == old self }
 
   // Before that, it's only let off if it can still be asked to load the design.
   claim if not agrees { @is_loaded == old @is_loaded }
-  claim if not agrees { @stage is :held(_) or result is some(:load(_, _)) }
+  claim if not is_winding and not agrees { @stage is :held(_) or result is some(:load(_, _)) }
   claim if result is some(:load(job, digest)) {
     job == @order.id
       and digest == @order.outline.digest
@@ -246,27 +303,32 @@ pub fn Job.hear(edit self, report: Report, asked: Request, batch_size: BatchSize
   }
 
   // A machine that answers a batch without having sewn all of it is held.
-  claim if old @is_loaded and asked is :sew(_) and not is_at_batch_end { @stage is :held(_) }
+  claim if old @is_loaded and not is_winding and asked is :sew(_) and not is_at_batch_end {
+    @stage is :held(_)
+  }
 
   // Once the job's own machine has disagreed, winding it on to the batch's end won't be accepted.
   // What another machine says shows nothing about that batch, which may well have been sewn.
   claim if old @stage is not :held(_) and @stage is :held(_) {
-    @sent == if report.machine == @machine { old @sewn } else { old @sent }
+    @sent
+      == if report.machine == @machine and not (is_winding and is_at_batch_end) {
+        old @sewn
+      } else {
+        old @sent
+      }
   }
 
   // Held or not, the machine's first word on a batch is final, so moving the machine afterward
   // can neither skip that batch nor have it sewn again.
-  claim if report.machine == @machine and result is none {
-    @sent == @sewn and @sewn == if is_at_batch_end { old @sent } else { old @sewn }
-  }
+  claim if report.machine == @machine and result is none { @sent == @sewn }
 
   // A machine that acknowledges all that it was sent isn't held.
-  claim if old @stage is not :held(_) and is_at_batch_end {
+  claim if old @stage is :active | :rechecking and is_at_batch_end {
     @stage is :active and @is_loaded and @sewn == old @sent
   }
 
   // Nor is one that reconnects at its checkpoint, since the batch may never have reached it.
-  claim if old @stage is not :held(_) and is_at_checkpoint and asked is :status {
+  claim if old @stage is :active | :rechecking and is_at_checkpoint and asked is :status {
     @stage is :active and @is_loaded and @sewn == old @sewn
   }
 
@@ -310,6 +372,11 @@ pub fn Job.hear(edit self, report: Report, asked: Request, batch_size: BatchSize
 
 // Makes this stitch the checkpoint, with no batch outstanding.
 fn Job.move_to(edit self, stitch: Size) {
+  proved require stitch <= @order.outline.size
+  proved require if @confirmed_at is some(at) {
+    at <= stitch and every change in @order.outline.changes { not (at < change.at <= stitch) }
+  }
+
   furthest = @furthest()
   (@sewn, @sent) = (stitch, stitch)
   @wound_from = if stitch < furthest { furthest } else { none }
@@ -325,6 +392,8 @@ fn Job.settle(edit self, report: Report, asked: Request) {
 
 // Returns the request to wind to `stitch`, unless the report completes the wind or holds the job.
 fn Job.wind_machine(edit self, stitch: Size, report: Report, asked: Request) -> Request? {
+  proved require @stage == :winding(stitch)
+
   target = Checkpoint { ..@checkpoint(), sewn: stitch }
   if report.machine != @machine {
     @hold(:other_machine(report.machine))
@@ -375,8 +444,18 @@ pub fn Job.hold(edit self, reason: Hold) {
   if reason is not :unreachable | :other_machine(_) | :paused { @sent = @sewn }
 }
 
+pub spec fn Job.can_be_paused(self) -> Bool { @is_loaded and @status() is not :finished | :held(_) }
+
 // Returns none once the job is paused.
 pub fn Job.pause(edit self) -> Obstacle? {
+  claim (result is none) == (old self).can_be_paused()
+  claim self
+    == if result is none {
+      Job { ..old self, stage: :held(:paused), confirmed_at: none }
+    } else {
+      old self
+    }
+
   if @status() is :finished { return :finished }
   if not @is_loaded { return :not_started }
   if @stage is :held(_) { return :already_held }
@@ -384,8 +463,23 @@ pub fn Job.pause(edit self) -> Obstacle? {
   none
 }
 
+pub spec fn Job.can_be_wound_to(self, stitch: Int) -> Bool {
+  @is_loaded
+    and @status() is :held(_) | :needs_thread(_) | :winding(_)
+    and stitch <= @furthest()
+    and stitch < @order.outline.size
+}
+
 // Returns none once the job is being wound to this stitch. The checkpoint doesn't move yet.
 pub fn Job.wind(edit self, stitch: Size) -> Obstacle? {
+  claim (result is none) == (old self).can_be_wound_to(stitch)
+  claim self
+    == if result is none {
+      Job { ..old self, stage: :winding(stitch), confirmed_at: none }
+    } else {
+      old self
+    }
+
   if @status() is :finished { return :finished }
   if not @is_loaded { return :not_started }
   if @status() is :sewing | :rechecking { return :not_paused }

@@ -38,6 +38,10 @@ pub fn sew_line(batch: Batch, stitches: [Stitch]) -> Text {
 
 // The line has the next stitch to sew, which is where the hoop has to go.
 pub fn wind_line(to: Checkpoint, stitches: [Stitch]) -> Text {
+  claim to.sewn < stitches.size
+    and result
+      == "wind {to.job} {to.digest} {to.sewn} {stitches[to.sewn].x},{stitches[to.sewn].y}\n"
+
   stitch = stitches.get(to.sewn) else panic("a wind is within its design")
   "wind {to.job} {to.digest} {to.sewn} {stitch.x},{stitch.y}\n"
 }

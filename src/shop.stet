@@ -33,9 +33,12 @@ pub type Shop {
   }
   claim every method except [cancel] {
     every was in old @jobs {
-      was.sewn == was.order.outline.size
+      was.status() is :finished
         or @jobs.any(
-          job => job.order == was.order and job.machine == was.machine and job.sewn >= was.sewn
+          job => job.order == was.order
+            and job.machine == was.machine
+            and job.furthest() == max(was.furthest(), job.sewn)
+            and (job.sewn >= was.sewn or was.status() == :winding(job.sewn))
         )
     }
   }
@@ -49,6 +52,13 @@ pub type Shop {
   }
   // A job's number is never used again.
   claim every method { @next_id >= old @next_id }
+  // Only the operator names a stitch to wind to.
+  claim every method except [wind] {
+    every job in @jobs {
+      job.status() is not :winding(_)
+        or (old @jobs).any(was => was.order == job.order and was.status() == job.status())
+    }
+  }
   // Only the operator confirms a thread, or ends a hold.
   claim every method except [confirm_thread] {
     every job in @jobs {
@@ -56,7 +66,7 @@ pub type Shop {
         or (old @jobs).any(was => was.order == job.order and was.confirmed_at == job.confirmed_at)
     }
   }
-  claim every method except [release, cancel] {
+  claim every method except [release, wind, cancel] {
     every was in old @jobs {
       if was.status() is :held(_) {
         @jobs.any(job => job.order == was.order and job.status() == was.status())
@@ -145,9 +155,44 @@ pub fn Shop.hear(
     }
   }
 
-  // The checkpoint only moves to where the machine says that it is, and a disagreement is held.
+  // A wind is for this machine's own job, and is only asked for with no batch outstanding.
+  claim if result is some(:wind(to)) {
+    report.machine == machine and any job in @jobs {
+      job.machine == machine and job.is_wind_for_it(:wind(to)) and job.sent == job.sewn
+    }
+  }
+
+  // Only the answer to that request completes the wind. Until then, only a batch moves the
+  // checkpoint, and the job is either asked to wind or held.
   claim every was in old @jobs {
-    if was.machine == machine and was.is_loaded and was.status() is not :finished {
+    if was.machine == machine and was.status() is :winding(stitch) {
+      any job in @jobs {
+        job.order == was.order
+          and if was.is_wound_by(report, asked) {
+            job.sewn == stitch and job.status() is :needs_thread(_)
+          } else {
+            job.sewn == (if was.is_reported_at(report, was.sent) { was.sent } else { was.sewn })
+              and (job.status() is :held(_)
+                or (result is some(:wind(_)) and not was.is_wind_for_it(asked)))
+          }
+      }
+    }
+  }
+
+  // No stitch is skipped: a job only passes its furthest checkpoint by an acknowledged batch, and a
+  // new one starts at 0.
+  claim every job in @jobs {
+    job.furthest() == 0 or any was in old @jobs {
+      was.order == job.order
+        and (job.furthest() == was.furthest()
+          or (job.furthest() == was.sent and was.is_reported_at(report, was.sent)))
+    }
+  }
+
+  // Any other checkpoint only moves to where the machine says that it is, and a disagreement is
+  // held.
+  claim every was in old @jobs {
+    if was.machine == machine and was.is_loaded and was.status() is not :finished | :winding(_) {
       any job in @jobs {
         job.order == was.order
           and if was.is_reported_at(report, was.sent) {
@@ -160,9 +205,15 @@ pub fn Shop.hear(
     }
   }
 
-  // A machine's count rises just when it acknowledges a batch, and never by a change of job.
+  // A machine's count rises just when it acknowledges a batch or a wind forward, and never by a
+  // change of job.
   claim (@sewn_on(machine) > old @sewn_on(machine)) == any was in old @jobs {
-    was.machine == machine and was.sewn < was.sent and was.is_reported_at(report, was.sent)
+    was.machine == machine
+      and if was.status() is :winding(stitch) and was.is_wound_by(report, asked) {
+        was.sewn < stitch
+      } else {
+        was.sewn < was.sent and was.is_reported_at(report, was.sent)
+      }
   }
 
   // What was asked decides whether a machine that hasn't sewn its batch is held, and another
@@ -263,12 +314,35 @@ fn Shop.obstacle_off_machine(self, id: JobId) -> Obstacle {
 
 // Returns none once the job is paused.
 pub fn Shop.pause(edit self, id: JobId) -> Obstacle? {
+  claim (result is none) == any job in old @jobs { job.order.id == id and job.can_be_paused() }
+  claim has_same_orders(old self, self) and every i, was in old @jobs {
+    if result is none and was.order.id == id {
+      @jobs[i].status() == :held(:paused)
+        and @jobs[i].confirmed_at is none
+        and @jobs[i].sent == was.sent
+    } else {
+      @jobs[i] == was
+    }
+  }
+
   at = @find_job(id) else return @obstacle_off_machine(id)
   @jobs[at].pause()
 }
 
 // Returns none once the job is being wound to this stitch.
 pub fn Shop.wind(edit self, id: JobId, stitch: Size) -> Obstacle? {
+  claim (result is none)
+    == any job in old @jobs { job.order.id == id and job.can_be_wound_to(stitch) }
+  claim has_same_orders(old self, self) and every i, was in old @jobs {
+    if result is none and was.order.id == id {
+      @jobs[i].status() == :winding(stitch)
+        and @jobs[i].confirmed_at is none
+        and @jobs[i].sent == was.sent
+    } else {
+      @jobs[i] == was
+    }
+  }
+
   at = @find_job(id) else return @obstacle_off_machine(id)
   @jobs[at].wind(stitch)
 }
