@@ -10,12 +10,14 @@ Build it with `stet release -o out/spooler`. To try it on two pretend machines:
 
 Type `add rose`, and follow the prompts.
 
-**Warning: starting the spooler can start a machine.** A job whose thread was confirmed before a shutdown resumes by itself, without asking, even the next morning. Before you start the spooler, see that each machine is clear, and still has its garment and its thread.
+**Warning: starting the spooler can start a machine.** A job whose thread was confirmed before a shutdown resumes by itself, without asking, even the next morning. **A start can also move a hoop,** since a wind that wasn't completed is sent again. Before you start the spooler, see that each machine is clear, and still has its garment and its thread.
 
 | Command | What it does |
 |-|-|
 | `add FILE` | Queues a design from the designs folder. The next free machine takes the oldest job |
 | `thread MACHINE COLOR` | Confirms the thread that a machine is waiting for. At stitch 0, hoop the garment first |
+| `pause JOB` | Holds a job. Its machine finishes the batch that it has, which still counts |
+| `wind JOB STITCH` | Moves a job's checkpoint and its machine's hoop, and then asks for the thread. The job has to be held, waiting for a thread or already being wound |
 | `retry JOB` | Checks a held job again. If the machine now agrees, it asks for the thread and carries on |
 | `cancel JOB` | Drops a job. Its machine finishes the batch that it has, and gets no more |
 | `status`, `help` | Lists the jobs, or the commands |
@@ -23,11 +25,19 @@ Type `add rose`, and follow the prompts.
 
 **Warning: type each `thread` only once.** It doesn't name the job. If you repeat it after the job has ended, and the machine's next job begins in that color, it starts that job on the garment that's still in the hoop.
 
+To save a garment after a broken thread or an empty bobbin, type `pause 1`, and then `wind 1 1100` to sew again from stitch 1100. A machine that has lost power is put back the same way. STITCH can be anything from 0 to the furthest checkpoint that the job has reached, short of the design's end, so going too far back can be undone. Any hold drops a wind that isn't complete, and leaves the checkpoint where it was.
+
 `--batch` sets the stitches in a batch (100), and `--timeout` how long a machine has to answer or to sew one (1m). A machine that fails is tried again after 1, 2, 4, 8, 16 and 32 seconds, and then every minute. At the eighth failure in a row, its job is held. Progress starts the count again, so a machine that's late with every batch still finishes.
 
 The exit code is 1 if the state can't be read or saved or the output is closed, 2 for a wrong option or list of machines, and 3 if a piped command was refused.
 
 The state folder has jobs.json, and a copy of each job's design, named `job-N.copy`. A start is refused if jobs.json is damaged or incomplete, or if it's missing while a copy is there. Put it back, or use another folder.
+
+**Warning: an old backup of jobs.json opens, and loses all that has happened since.**
+- Jobs that were added since are forgotten, their copies are removed, and their numbers are used again.
+- Each job goes back to its old checkpoint. If its machine has moved on, it's held, and can't be wound past the furthest checkpoint in the backup.
+- Later pauses, holds and winds are lost. A job may resume on a thread that was confirmed back then, and a wind that was under way moves the hoop again.
+- Jobs that were queued are queued again, even if they have since begun. Those that have since finished or been canceled come back without their copies, so they can't be sewn. Cancel them.
 
 ## Design files
 A design has a `thread COLOR` line before each run of stitches, an `X Y` line for each stitch, and `end` as its last line, as in demo/designs/rose. Coordinates are in tenths of a millimeter, from -32768 to 32767. A color or a machine's name is one word. Blank lines and lines that start with `#` are skipped, and so is one UTF-8 byte-order mark at the very start of the file.
@@ -40,16 +50,24 @@ The spooler connects by TCP, with no authentication, so keep the machines on the
 | `status` | Only answers. This opens each connection, and is sent every 10 s while there's nothing to sew |
 | `load JOB DIGEST` | Starts that job at stitch 0. DIGEST is the SHA-256 of the whole design file, with any byte-order mark |
 | `sew JOB DIGEST FROM X,Y X,Y …` | Sews the stitches, if it's at stitch FROM of that job and design |
+| `wind JOB DIGEST STITCH X,Y` | Takes that job and design, moves its hoop to X,Y without sewing, and reports that it's at STITCH. X,Y is the next stitch to sew |
 
-The answer is `NAME at JOB DIGEST SEWN`, or `NAME idle` if it has no design or has lost its place. SEWN has to be the true count. A machine answers only once it has stopped sewing, and ignores both an unfinished line and any connection but its newest.
+The answer is `NAME at JOB DIGEST SEWN`, or `NAME idle` if it has no design or has lost its place. SEWN has to be the true count, which a wind sets to its STITCH. A machine answers only once it has stopped sewing, and ignores both an unfinished line and any connection but its newest.
 
 ## What's proved
 **Where a machine sews** (src/job.stet and src/shop.stet)
 - A batch starts exactly where the job's own machine has just said that it is, with that job and that design's digest loaded.
-- The checkpoint only moves when the machine reports the end of the outstanding batch.
-- Once the design is loaded, a report of another machine, job, design or stitch holds the job, and so does a batch that's answered but not sewn. A held job gets no design and no stitches until it's retried.
-- A hold for silence, or for another machine's answer, remembers the outstanding batch, so that it still counts if it was sewn. The machine's own next report settles it, even during the hold: the batch counts if the machine is at its end, and is otherwise forgotten.
+- The checkpoint only moves when the machine reports the end of the outstanding batch, or completes a wind.
+- No stitch is skipped: a job only passes its furthest checkpoint when its machine acknowledges a batch, and that furthest checkpoint is never lowered.
+- Once the design is loaded, a report of another machine, job, design or stitch holds the job, and so does a batch that's answered but not sewn, unless the job is being wound. A held job gets no design, stitches or wind until it's retried or wound.
+- A hold for silence, for a pause or for another machine's answer, remembers the outstanding batch, so that it still counts if it was sewn. The machine's own next report settles it, even during the hold: the batch counts if the machine is at its end, and is otherwise forgotten.
 - A machine that reconnects at its checkpoint, or at the end of its batch, isn't held for that.
+
+**Pausing and winding**
+- A job can be paused just when it has started, and is neither finished nor held. It can be wound just when it has started and is held, waiting for a thread or being wound, and then to any stitch of its design up to its furthest checkpoint. A refused command changes no job. Which reason is printed is only tested.
+- A wind is only asked for once the job's own machine has reported that it's idle or in that job and design, and any outstanding batch is settled.
+- Only the answer to that request, at the stitch last named and in the job's own design, completes a wind. Any other answer to it holds the job, as does another machine, job or design before it. A hold drops the wind.
+- A pause or a wind clears the thread's confirmation, so no batch follows until there's a new one.
 
 **Threads**
 - No batch has a stitch past a thread change that hasn't been confirmed.
@@ -59,11 +77,12 @@ The answer is `NAME at JOB DIGEST SEWN`, or `NAME idle` if it has no design or h
 **Jobs**
 - A free machine takes the oldest job. A job that's neither held, finished nor waiting for a thread gets its next request when its machine reports.
 - A job is on at most one machine, never moves to another, and only leaves when it's finished or canceled. Its number isn't used again.
-- A report, a hold, `thread`, `retry` and `cancel` each change only the job that they're about. Only those commands confirm a thread, end a hold or drop an unfinished job. Reading a command's words is only tested.
+- A report, a hold, `thread`, `pause`, `wind`, `retry` and `cancel` each change only the job that they're about. Only those commands confirm a thread, name a stitch to wind to, end a hold or drop an unfinished job. Reading a command's words is only tested.
 
 **What's sent** (src/link.stet, src/protocol.stet and src/design.stet)
 - A machine is only sent `status`, or the request that the rules gave for its last report. That's sent at most once, and only after it has been saved. Reading a report's words is only tested.
-- A batch's line has exactly that batch's stitches, in order, from a design that has the batch's digest and the job's thread changes. This holds because the design is checked before each batch.
+- A batch's line has exactly that batch's stitches, in order, from a design that has the batch's digest and the job's thread changes. A wind's line has its next stitch, from such a design. This holds because the design is checked before each batch or wind.
+- Once its design has been read, a batch is only sent if the saved job is still sewing, and a wind if it's still being wound to that stitch.
 - A design has the stitches and thread changes of its file's lines, in order, once a leading byte-order mark is left out. It has the whole file's digest. Reading a single line of the file is only tested, and so is that a good file is accepted.
 - Before each request, and after any save or read of a design, there's a check for a shutdown. That the check notices one is only tested.
 
@@ -76,9 +95,9 @@ The answer is `NAME at JOB DIGEST SEWN`, or `NAME idle` if it has no design or h
 The proofs say what may be sent and saved, and not that the connection ever gets round to it. Most are about calls that aren't canceled, and they trust Stet's libraries. A release also proves that the program's own code can only panic at a written `panic` or an overflowing count.
 
 ## What's tested
-The rest is only tested: that jobs do get sewn, what's printed, the 10 s poll, timeouts, retries and the count of failures, shutdown and restart, that a kill or a power cut never leaves a folder that's refused, that a cancel stops the batches at once, that changes from several machines take turns, and that a waiting, held or silent machine doesn't stop the others. The tests run the whole program against simulated machines that fail at any stitch that's skipped, repeated, wrongly threaded or from another design, through dropped connections, kills, power cuts and disk faults.
+The rest is only tested: that jobs do get sewn, what's printed, the 10 s poll, timeouts, retries and the count of failures, shutdown and restart, that a kill or a power cut never leaves a folder that's refused, that a pause or a cancel stops the batches as soon as it's typed, that changes from several machines take turns, and that a waiting, held or silent machine doesn't stop the others. The tests run the whole program against simulated machines that fail at any stitch that's skipped, repeated without a wind, wrongly threaded or from another design, through dropped connections, kills, power cuts and disk faults.
 
-Four scripts run the built program over real sockets. test/two_machines.py sews two designs of a million stitches, test/shutdown.py shuts down while a large design is being parsed, test/large_add.py sews while one is being added, and test/paused_screen.py sews while nobody reads the output.
+Five scripts run the built program over real sockets. test/two_machines.py sews two designs of a million stitches, test/wind.py winds one of two million after its machine has lost power, test/shutdown.py shuts down while a large design is being parsed, test/large_add.py sews while one is being added, and test/paused_screen.py sews while nobody reads the output.
 
 ## What's checked as it runs
-At each start, the saved state is checked for missing parts and against the rules. It has no checksum, so that it can be mended by hand, and damage that passes those checks isn't noticed. A job's design, as it was read from its copy, is checked against the job's digest and thread changes before each batch. Nothing can check that a machine's count is true, or that the operator put on the thread that they confirmed.
+At each start, the saved state is checked for missing parts and against the rules. It has no checksum, so that it can be mended by hand, and damage that passes those checks isn't noticed. A job's design, as it was read from its copy, is checked against the job's digest and thread changes before each batch or wind. Nothing can check that a machine's count is true, or that the operator put on the thread that they confirmed.
