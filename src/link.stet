@@ -210,6 +210,7 @@ fn Link.line_for(edit self, request: Request) -> Text? {
           and last protocol.sew_line(made_for, stitches) returned made
           and (made_for, made) == (batch, line)
           and @design is some(design)
+          and design.outline.digest == at.digest
           and stitches == design.stitches
       }
       :wind(to) => if result is some(line) {
@@ -219,6 +220,7 @@ fn Link.line_for(edit self, request: Request) -> Text? {
           and last protocol.wind_line(made_for, stitches) returned made
           and (made_for, made) == (to, line)
           and @design is some(design)
+          and design.outline.digest == at.digest
           and stitches == design.stitches
       }
     }
