@@ -32,9 +32,10 @@ fn ask_to_stop(spooler: HostProcess, how: Stop) {
   }
 }
 
-fn stop(spooler: HostProcess, how: Stop) {
+fn stop(spooler: HostProcess, how: Stop, has_refused: Bool = false) {
   ask_to_stop(spooler, how)
-  if how.exit_code is not none { expect spooler.wait_for_exit(1s) == how.exit_code }
+  exit_code = how.exit_code else return
+  expect spooler.wait_for_exit(1s) == if exit_code == 0 and has_refused { 3 } else { exit_code }
 }
 
 test "sending stops at a shutdown, and the next start carries on up to the thread change" {
@@ -190,7 +191,7 @@ type Step =
 
 type Steps = List<Step> where it.size <= 12
 
-fn take_step(edit spooler: HostProcess, step: Step) {
+fn take_step(edit spooler: HostProcess, step: Step, has_refused: Bool = false) {
   match step {
     :attend => attend(spooler, 2)
     :pause(half_seconds) => wait(500ms * half_seconds)
@@ -198,7 +199,7 @@ fn take_step(edit spooler: HostProcess, step: Step) {
     :lose_answer(side) => change_machine(side, machine => machine.mishap = :hangs_up_after)
     :drop(side) => workshop.drop_connection(side)
     :restart(how) => {
-      stop(spooler, how)
+      stop(spooler, how, has_refused)
       spooler = start_spooler(two_machines)
     }
   }
@@ -262,6 +263,18 @@ type Rescue =
   | lose_place(Side)
   | break_thread(Side)
 
+// A drawn command may come at the wrong moment, which changes the exit code.
+const refusals: List<Text> = [
+  "there is no job",
+  "job 1 is finished",
+  "job 2 is finished",
+  "isn't waiting for",
+  "is already held",
+  "has to be paused first",
+  "can't be wound past",
+  "isn't held",
+]
+
 type Rescues = List<Rescue> where it.size <= 12
 
 test "pauses, winds, mishaps and restarts in any order leave every job finished with no gap" (
@@ -273,7 +286,10 @@ test "pauses, winds, mishaps and restarts in any order leave every job finished 
     attend(spooler, 2)
     for rescue in rescues {
       match rescue {
-        :step(step) => take_step(edit spooler, step)
+        :step(step) => {
+          has_refused = refusals.any(refusal => spooler.stdout().contains(refusal))
+          take_step(edit spooler, step, has_refused)
+        }
         :pause(side) => enter(spooler, "pause {side + 1}")
         :wind(side, stitch) => enter(spooler, "wind {side + 1} {stitch}")
         :pause_and_wind(side, stitch) =>
