@@ -1,12 +1,12 @@
 # Notes
 
 ## Open questions
-- **Should a job that's wound to stitch 0 still say "Hoop the garment"?** It does, since that's the usual prompt at stitch 0. But its garment is already hooped, and hooping it again could put the new stitches out of line with the old.
+- **Is it right that a job that has begun keeps its old design at a `reload`?** The ticket gives the corrected design to every unfinished job. But a begun job's checkpoint was acknowledged in the old design. Carrying on from it in another would break SPEC.md and rule 1, and starting again from 0 would break rules 1 and 12. So that job is left as it is, and the others are reloaded. To sew it in the corrected design, cancel it and add it again.
 
 ## What must always hold
 1. A machine only sews on from a checkpoint that it acknowledged, so no stitch is skipped, and none is sewn twice unless the operator winds the job back.
 2. A machine is only sent stitches if the design that it has loaded is exactly the job's.
-3. Any disagreement holds the job, and nothing more of it is sewn until the operator says so. A machine that's yet to be wound may be idle, or anywhere in the job's design.
+3. Any disagreement holds the job, and nothing more of it is sewn until the operator says so. A machine that's yet to be wound may be idle, or anywhere in the job's design. One that's at stitch 0 of a design that a reload took from the job doesn't disagree.
 4. No stitch after a thread change is sent until the operator has confirmed that thread, whatever happens to the connection or the spooler.
 5. A machine that's waiting, held or silent doesn't stop the others.
 6. On shutdown, sending stops. No job and no progress is lost, and no job goes to two machines.
@@ -18,9 +18,17 @@
 12. Except over a batch, a checkpoint only moves to the stitch that the operator last named, and only once the machine has acknowledged it in the job's own design.
 13. After a pause or a wind, no new batch is sent until the operator confirms the thread again.
 14. Pauses, winds and the furthest checkpoint survive a shutdown or a kill.
+15. A reload never loses, renumbers or reorders a job, and never changes one that was added under another name.
+16. A reload that has been printed survives a shutdown or a kill. If a kill cuts one short, typing it again completes it.
+17. A checkpoint past stitch 0 is never carried over to another design.
 
 ## Other rules
-- A job sews its design file as it was when it was added. Later edits don't reach it.
+- A job sews its design file as it was when it was added or last reloaded. An edit alone doesn't reach it.
+- For a `reload`, a job has begun if its furthest checkpoint is past 0 or a batch is outstanding. So has one whose machine may have stopped inside its first batch: a started job that's being wound, or is held because its machine is at another stitch.
+- After the lines of the jobs that take a corrected design, each one that can't gets `job 1 (rose) has begun, so it keeps its old design`, which isn't a refusal. If none takes it, the reload is refused with `can't reload rose: job 1 has begun`, which names the first.
+- A job on a machine that takes a corrected design is loaded again, and its thread has to be confirmed again. A held one stays held. If it had started, the design is only loaded or wound over stitch 0 of one that the job had before, and an idle machine still has to be wound.
+- A job whose copy is damaged or missing doesn't have the file's exact contents. If the file is its design, a `reload` mends the copy and prints the job's line, even if it has begun.
+- The prompt only says "Hoop the garment" while the job's furthest checkpoint is 0.
 - A job stays on its machine, even if that machine is down or taken off the list. To sew it elsewhere, cancel it and add it again.
 - A new job replaces whatever its machine had loaded, though nothing is sewn until its first thread is confirmed. But if the machine has another job of the same number, from an earlier state folder, the new one is held, and has to be canceled and added again.
 - A report of exactly the end of the outstanding batch is its acknowledgement, even on a new connection. Any other place but the saved checkpoint holds the job, even one inside that batch.
@@ -40,7 +48,7 @@
 - A shutdown doesn't wait for a batch that's being sewn. The next start asks the machine how far it got.
 - If a save fails, the spooler stops, and doesn't sew what it can't record. It refuses to start on a state file that can't be read or breaks the rules, or on a state folder that another spooler is using.
 - jobs.json has no checksum, so that it can be mended by hand.
-- jobs.json is damaged if any part of it is missing or null, except a job's `confirmed_at`, which is only written while a thread is confirmed, and its `wound_from`, which is its furthest checkpoint, and is only written while the job is behind that.
+- jobs.json is damaged if any part of it is missing or null, except a job's `confirmed_at`, which is only written while a thread is confirmed, its `wound_from`, which is its furthest checkpoint, and is only written while the job is behind that, and its `replaced`, which is only written from a reload until its machine has the corrected design.
 - If jobs.json is missing, a folder that has a job's copy is refused, even if that job had ended. Only `job-N.copy` counts, with N written as the spooler writes it, so `job-02.copy` doesn't. In any other folder, the start saves an empty jobs.json.
 - A refused start exits with 1, prints nothing on standard output, and changes no file.
 - Finished and canceled jobs aren't kept, and their numbers aren't used again. So `pause` and `wind` only say that a job is finished until its machine next reports.
