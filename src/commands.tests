@@ -176,3 +176,17 @@ test "a stitch may have any number of digits, and naming it again shows the job 
         """
   })
 }
+
+test "a job that's wound back to stitch 0 doesn't ask for its garment to be hooped again" {
+  at_start = `"stage":"active","is_loaded":true,"sewn":0,"sent":0`
+  with_jobs(["{at_start},\"wound_from\":6", at_start], 0, () => {
+    expect output_of("thread left red\n", 0) == """
+      left: job 1 (rose) is waiting at stitch 0 of 10. Thread red, and type: thread left red
+      right: job 2 (rose) is waiting at stitch 0 of 10. Hoop the garment, thread red, and type: thread right red
+      left: not in the list of machines, so job 1 has to wait
+      right: not in the list of machines, so job 2 has to wait
+      left: job 1 (rose) is sewing at stitch 0 of 10
+
+      """
+  })
+}

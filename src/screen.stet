@@ -50,7 +50,12 @@ pub fn show_job(job: Job) {
   state: Text = match job.status() {
     :loading => "is loading"
     :needs_thread(color) => {
-      steps = if job.sewn == 0 { "Hoop the garment, thread {color}" } else { "Thread {color}" }
+      steps = if job.furthest() == 0 {
+        "Hoop the garment, thread {color}"
+      } else {
+        "Thread {color}"
+      }
+
       "is waiting {place}. {steps}, and type: thread {job.machine} {color}"
     }
     :sewing => "is sewing {place}"
