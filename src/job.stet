@@ -47,7 +47,7 @@ pub type Job {
   pub readonly order: Order,
   pub readonly machine: Word,
   pub readonly stage: Stage,
-  // Whether the machine has ever acknowledged having this job's design.
+  // Whether the machine has ever acknowledged having this job's design, or one that it replaced.
   pub readonly is_loaded: Bool,
   // The last checkpoint that the machine acknowledged.
   pub readonly sewn: Size,
@@ -58,6 +58,9 @@ pub type Job {
   pub readonly confirmed_at: Size?,
   // The furthest checkpoint that the job has reached. It's only saved while the job is behind it.
   pub readonly wound_from: Size?,
+  // The digests of the designs that reloads have replaced, any of which the machine may still have.
+  // They're only saved until it acknowledges the corrected one.
+  pub readonly replaced: List<Word>?,
 }
   claim @sewn <= @sent <= @order.outline.size
   claim if @wound_from is some(furthest) { @sewn < furthest <= @order.outline.size }
@@ -74,7 +77,10 @@ pub type Job {
   claim if @confirmed_at is some(at) {
     at <= @sewn and every change in @order.outline.changes { not (at < change.at <= @sewn) }
   }
-  claim every method { @order == old @order and @machine == old @machine }
+  // Nothing is sewn, and no thread is confirmed, until the machine has the corrected design.
+  claim if @replaced is not none { @sent == 0 and @wound_from is none and @confirmed_at is none }
+  claim every method { @machine == old @machine }
+  claim every method except [reload] { @order == old @order }
   claim every method except [hear] { @is_loaded == old @is_loaded }
   // Only a machine's report moves the checkpoint. The other three are private parts of `hear`.
   claim every method except [hear, move_to, settle, wind_machine] {
@@ -110,6 +116,7 @@ pub fn Job.new(order: Order, machine: Word) -> Job {
     sent: 0,
     confirmed_at: none,
     wound_from: none,
+    replaced: none,
   }
 }
 
@@ -131,13 +138,13 @@ pub fn Job.status(self) -> Status {
   claim if result is :needs_thread(color) { is_color_of(@order.outline, @sewn, color) }
 
   // Other claims are worded in terms of the status, so these say what each one means.
-  spec is_under_way = @stage is :active and @is_loaded
+  spec is_under_way = @stage is :active and @is_loaded and @replaced is none
   spec has_stitches_left = @sewn < @order.outline.size
   claim match result {
     :held(reason) => @stage == :held(reason)
     :rechecking => @stage is :rechecking
     :winding(stitch) => @stage == :winding(stitch)
-    :loading => @stage is :active and not @is_loaded
+    :loading => @stage is :active and not is_under_way
     :needs_thread(_) => is_under_way and has_stitches_left and @confirmed_at is none
     :sewing => is_under_way and has_stitches_left and @confirmed_at is not none
     :finished => is_under_way and not has_stitches_left
@@ -147,7 +154,7 @@ pub fn Job.status(self) -> Status {
     :held(reason) => :held(reason)
     :rechecking => :rechecking
     :winding(stitch) => :winding(stitch)
-    :active if not @is_loaded => :loading
+    :active if not @is_loaded or @replaced is not none => :loading
     :active if @sewn == @order.outline.size => :finished
     :active if @confirmed_at is none => :needs_thread(color_at(@order.outline, @sewn))
     :active => :sewing
@@ -192,8 +199,19 @@ fn Job.acknowledged_by(self, report: Report, asked: Request) -> Size fails Hold 
   at.sewn
 }
 
+// Whether the job's own machine says that it's at the start of a design that a reload replaced.
+fn Job.has_replaced_design(self, report: Report) -> Bool {
+  at = report.checkpoint else return false
+  digests = @replaced else return false
+  is_replaced = at.digest != @order.outline.digest and digests.has(at.digest)
+  report.machine == @machine and at.job == @order.id and at.sewn == 0 and is_replaced
+}
+
 // Until it has been asked to load this job, a machine is free to hold nothing, or an earlier one.
+// After a reload, it's free to hold the old design until it has been asked to load the new one.
 fn Job.is_yet_to_load(self, report: Report, asked: Request) -> Bool {
+  if @has_replaced_design(report) { return asked != :load(@order.id, @order.outline.digest) }
+
   was_asked = asked is :load(job, _) and job == @order.id
   has_job = report.checkpoint?.job == @order.id
   not @is_loaded and report.machine == @machine and not was_asked and not has_job
@@ -363,7 +381,7 @@ pub fn Job.hear(edit self, report: Report, asked: Request, batch_size: BatchSize
     @confirmed_at = none
   }
 
-  @is_loaded = true
+  (@is_loaded, @replaced) = (true, none)
   @move_to(sewn)
   if @status() is not :sewing { return none }
   @sent = batch_end(@order.outline, @sewn, batch_size)
@@ -398,11 +416,13 @@ fn Job.wind_machine(edit self, stitch: Size, report: Report, asked: Request) -> 
   if report.machine != @machine {
     @hold(:other_machine(report.machine))
   } else if asked == :wind(target) and report.checkpoint == target {
-    @stage = :active
+    (@stage, @replaced) = (:active, none)
     @move_to(stitch)
   } else if asked == :wind(target) {
     @hold(:wind_refused(stitch))
-  } else if report.checkpoint is some(at) and (at.job != target.job or at.digest != target.digest) {
+  } else if report.checkpoint is some(at)
+      and (at.job != target.job or at.digest != target.digest)
+      and not @has_replaced_design(report) {
     @hold(:other_design)
   } else {
     return :wind(target)
@@ -482,7 +502,7 @@ pub fn Job.wind(edit self, stitch: Size) -> Obstacle? {
 
   if @status() is :finished { return :finished }
   if not @is_loaded { return :not_started }
-  if @status() is :sewing | :rechecking { return :not_paused }
+  if @status() is :loading | :sewing | :rechecking { return :not_paused }
   highest = min(@furthest(), @order.outline.size - 1)
   if stitch > highest { return :past(highest) }
   (@stage, @confirmed_at) = (:winding(stitch), none)
@@ -497,4 +517,23 @@ pub fn Job.release(edit self) -> Bool {
   if @stage is not :held(_) { return false }
   @stage = :rechecking
   true
+}
+
+// Whether the garment may have stitches of the job's design. A machine that stops inside its first
+// batch leaves the checkpoint at 0, and its job is then held at another stitch, and wound.
+pub fn Job.has_begun(self) -> Bool {
+  @furthest() > 0 or @sent > 0 or (@is_loaded and @stage is :held(:other_stitch(_)) | :winding(_))
+}
+
+// Takes the corrected design, unless the job has it already, or has begun. A checkpoint means
+// nothing in another design.
+pub fn Job.reload(edit self, outline: Outline) {
+  if @order.outline.digest == outline.digest or @has_begun() { return }
+  var replaced = @replaced else List<Word>()
+  replaced.push(@order.outline.digest)
+  @replaced = replaced
+  @order.outline = outline
+
+  // The corrected design may start in another color.
+  @confirmed_at = none
 }

@@ -262,3 +262,112 @@ test "a job that's wound back over a thread change stops there again" {
   expect job.hear(at(4), :status, 3) == sew(4, 5)
   expect job.hear(at(5), sew(4, 5), 3) is none and job.status() == :needs_thread("green")
 }
+
+fn corrected(digest: Word = "new") -> Outline {
+  Outline { digest, size: 2, changes: [ThreadChange { at: 0, color: "gold" }] }
+}
+
+// The machine has the design, and hasn't been sent any of it.
+fn waiting_job() -> Job {
+  var job = new_job()
+  expect job.hear(at(0), :load(7, "abc"), 3) is none
+  job
+}
+
+test "a reloaded job is loaded again, and waits for the corrected design's thread" {
+  var job = waiting_job()
+  if each(false, true) { expect job.confirm_thread("red") }
+  job.reload(corrected())
+  expect job.status() is :loading and not job.confirm_thread("gold")
+  expect job.wind(0) == :not_paused
+
+  expect job.hear(at(0), :status, 3) == :load(7, "new")
+  expect job.hear(at(0, digest: "new"), :load(7, "new"), 3) is none
+  expect job.status() == :needs_thread("gold") and job.replaced is none
+
+  // From then on, the old design is like any other.
+  expect job.hear(at(0), :status, 3) is none and job.status() == :held(:other_design)
+}
+
+fn first_report_after_reload(report: Report, asked: Request) -> (Request?, Status) {
+  var job = waiting_job()
+  job.reload(corrected("mid"))
+  job.reload(corrected())
+  next = job.hear(report, asked, 3)
+  (next, job.status())
+}
+
+test first_report_after_reload {
+  at(0), :status                        => (:load(7, "new"), :loading)
+  at(0, digest: "mid"), :load(7, "mid") => (:load(7, "new"), :loading)
+  at(0, digest: "new"), :status         => (none, :needs_thread("gold"))
+  at(0), :load(7, "new")                => (none, :held(:other_design))
+  at(1), :status                        => (none, :held(:other_design))
+  at(0, digest: "abd"), :status         => (none, :held(:other_design))
+  at(0, job: 8), :status                => (none, :held(:other_design))
+  at(0, machine: "right"), :status      => (none, :held(:other_machine("right")))
+  idle(), :status                       => (none, :held(:no_design))
+}
+
+test "a job that's reloaded as it's first loaded gets the corrected design" {
+  var job = new_job()
+  expect job.hear(idle(), :status, 3) == :load(7, "abc")
+  job.reload(corrected())
+  (report, asked) = each((at(0), Request.load(7, "abc")), (idle(), Request.status))
+  expect job.hear(report, asked, 3) == :load(7, "new")
+}
+
+test "a reload that's undone needs no load" {
+  var job = waiting_job()
+  job.reload(corrected())
+  job.reload(new_job().order.outline)
+  expect job.hear(at(0), :status, 3) is none and job.status() == :needs_thread("red")
+}
+
+test "a reload doesn't end a hold, but a retry or a wind then brings the corrected design" {
+  var job = waiting_job()
+  expect job.pause() is none
+  job.reload(corrected())
+  expect job.hear(at(0), :status, 3) is none and job.status() == :held(:paused)
+
+  start = Checkpoint { job: 7, digest: "new", sewn: 0 }
+  request: Request = each(:load(7, "new"), :wind(start))
+  expect if request is :wind(_) { job.wind(0) is none } else { job.release() }
+  expect job.hear(at(0), :status, 3) == request
+  expect job.hear(at(0, digest: "new"), request, 3) is none
+  expect job.status() == :needs_thread("gold")
+}
+
+test "the corrected design isn't put over stitches that came to light after the reload" {
+  var job = waiting_job()
+  expect job.pause() is none
+  job.reload(corrected())
+  expect if each(false, true) { job.wind(0) is none } else { job.release() }
+  expect job.hear(at(2), :status, 3) is none and job.status() == :held(:other_design)
+}
+
+test "a job keeps its design from its first batch on, even if it's back at stitch 0" {
+  var job = waiting_job()
+  expect job.confirm_thread("red") and job.hear(at(0), :status, 3) == sew(0, 3)
+  var begun: List<Job> = [job]
+  expect job.hear(at(2), :status, 3) is none and job.status() == :held(:other_stitch(2))
+  begun.push(job)
+  expect job.wind(0) is none
+  begun.push(job)
+  job = job_being_wound_to(0)
+  job.wind_and_answer(0)
+  begun.push(job)
+
+  for was in begun + [job_in_mid_batch()] {
+    job = copy was
+    job.reload(corrected())
+    expect job == was
+  }
+}
+
+test "a job that has the design already keeps its thread" {
+  var job = waiting_job()
+  expect job.confirm_thread("red")
+  job.reload(new_job().order.outline)
+  expect job.status() is :sewing
+}

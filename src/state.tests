@@ -27,6 +27,7 @@ const waiting = `"stage":"active","is_loaded":true,"sewn":2,"sent":2`
 const sewing = `"stage":"active","is_loaded":true,"sewn":0,"sent":2,"confirmed_at":0`
 
 const winding = `"stage":{"winding":0},"is_loaded":true,"sewn":1,"sent":1,"wound_from":2`
+const reloaded = `"stage":"active","is_loaded":true,"sewn":0,"sent":0,"replaced":["abc"]`
 
 fn held(reason: Str) -> Text {
   "\"stage\":\{\"held\":{reason}},\"is_loaded\":true,\"sewn\":1,\"sent\":1"
@@ -92,6 +93,7 @@ test "every kind of jobs.json that has been saved so far opens, and nothing in i
       held(`"paused"`),
       held(`{"wind_refused":0}`),
       winding,
+      reloaded,
     ]
     for saved in states.map(state => two_jobs(state)) + [`{"next_id":3,"queue":[],"jobs":[]}`] {
       write_file("state/jobs.json", saved)
@@ -118,7 +120,8 @@ fn parts_of(tree: json.Tree, path: List<Text> = []) -> List<List<Text>> {
 test "jobs.json is refused if any part that's always written is left out or null" {
   with_two_copies(() => {
     // A start saves the file again, so the parts are those that this spooler writes.
-    write_file("state/jobs.json", two_jobs(each(sewing, winding, held(`{"other_stitch":2}`))))
+    state = each(sewing, winding, reloaded, held(`{"other_stitch":2}`))
+    write_file("state/jobs.json", two_jobs(state))
     _ = run_command(spooler)
     whole = json.parse(read_file("state/jobs.json") else panic("it was just saved")).tree()
 
@@ -128,8 +131,9 @@ test "jobs.json is refused if any part that's always written is left out or null
       expect if is_null { damaged.put_at(part, :null) } else { damaged.remove_at(part) is not none }
       write_file("state/jobs.json", damaged.json())
 
-      // These are only written once the thread has been confirmed, or the job has been wound back.
-      if part.last() == "confirmed_at" {
+      // These are only written once the thread has been confirmed, or the job has been reloaded or
+      // wound back.
+      if part.last() == "confirmed_at" or part.last() == "replaced" {
         expect run_command(spooler).stdout.contains("type: thread left red")
       } else if part.last() == "wound_from" {
         expect run_command(spooler, input: "wind 1 2\n").stdout.contains("past stitch 1")
@@ -148,6 +152,18 @@ test "a saved wind is refused if it could skip a stitch, leave the design or kee
       `"stage":{"winding":0},"is_loaded":false,"sewn":0,"sent":0`,
       `"stage":{"winding":0},"is_loaded":true,"sewn":1,"sent":1,"confirmed_at":0`,
       `"stage":"active","is_loaded":true,"sewn":1,"sent":1,"wound_from":4`,
+    )
+    write_file("state/jobs.json", two_jobs(state))
+    expect refusal().starts_with("spooler: jobs.json is damaged: ")
+  })
+}
+
+test "a saved job is refused if it has a stitch or a thread but is yet to load its corrected design" {
+  with_two_copies(() => {
+    state = each(
+      reloaded.replace(`"sent":0`, `"sent":1`),
+      "{reloaded},\"confirmed_at\":0",
+      "{reloaded},\"wound_from\":1",
     )
     write_file("state/jobs.json", two_jobs(state))
     expect refusal().starts_with("spooler: jobs.json is damaged: ")
