@@ -1,11 +1,17 @@
-// What `pause` and `wind` print, with no machines, starting from state that earlier spoolers saved.
-import server/scenarios { read_file, run_command, write_file }
+// What `pause`, `wind` and `reload` print, with no machines, starting from state that earlier
+// spoolers saved.
+import server/scenarios { main_host, read_file, run_command, write_file }
 import ./main
 
 with scenarios
 
 const rose = "thread red\n0 0\n1 0\n2 0\n3 0\n4 0\nthread blue\n0 1\n1 1\n2 1\n3 1\n4 1\nend\n"
 const choices = "Type retry 1, wind 1 STITCH or cancel 1"
+const help = "commands: add FILE, reload FILE, thread MACHINE COLOR, pause JOB, wind JOB STITCH, retry JOB, cancel JOB, status, quit"
+
+const at_start = `"stage":"active","is_loaded":true,"sewn":0,"sent":0`
+const sewing = `"stage":"active","is_loaded":true,"sewn":2,"sent":4,"confirmed_at":0`
+const finished = `"stage":"active","is_loaded":true,"sewn":10,"sent":10,"confirmed_at":5`
 
 fn order(id: Int) -> Text {
   digest = "dae3e442fbad52a39e76a8cc2cb135b6a8f5a9a753c367bda0cd5a5a5e52dc1a"
@@ -63,7 +69,7 @@ test "a held job is wound, and the wind outlasts a restart until it's replaced o
 }
 
 test "a job that's sewing or being checked again has to be paused before it's wound" {
-  with_jobs([`"stage":"active","is_loaded":true,"sewn":2,"sent":4,"confirmed_at":0`], 0, () => {
+  with_jobs([sewing], 0, () => {
     expect output_of("wind 1 9\npause 1\npause 1\nwind 1 4\n", 3) == """
       left: job 1 (rose) is sewing at stitch 2 of 10
       left: not in the list of machines, so job 1 has to wait
@@ -107,7 +113,6 @@ test "a job that's waiting for a thread is wound, and no other is" {
 
 test "a job that's held at its end is wound to its last stitch at most, and a finished one isn't" {
   held = `"stage":{"held":"unreachable"},"is_loaded":true,"sewn":10,"sent":10`
-  finished = `"stage":"active","is_loaded":true,"sewn":10,"sent":10,"confirmed_at":5`
   with_jobs([held, finished], 0, () => {
     expect output_of("wind 1 10\nwind 1 9\npause 2\nwind 2 9\n", 3) == """
       left: job 1 (rose) is HELD at stitch 10 of 10: the machine stopped answering. {choices}
@@ -149,7 +154,6 @@ test "a job that hasn't started is neither paused nor wound" {
 }
 
 test "a stitch that isn't all digits gets the help line" {
-  help = "commands: add FILE, thread MACHINE COLOR, pause JOB, wind JOB STITCH, retry JOB, cancel JOB, status, quit"
   with_jobs([`"stage":{"held":"no_design"},"is_loaded":true,"sewn":6,"sent":6`], 0, () => {
     expect output_of("help\npause\nwind 1\nwind 1 -2\nwind 1 1,100\nwind left 4\nwind 1 04\n", 3)
       == """
@@ -178,7 +182,6 @@ test "a stitch may have any number of digits, and naming it again shows the job 
 }
 
 test "a job that's wound back to stitch 0 doesn't ask for its garment to be hooped again" {
-  at_start = `"stage":"active","is_loaded":true,"sewn":0,"sent":0`
   with_jobs(["{at_start},\"wound_from\":6", at_start], 0, () => {
     expect output_of("thread left red\n", 0) == """
       left: job 1 (rose) is waiting at stitch 0 of 10. Thread red, and type: thread left red
@@ -188,5 +191,165 @@ test "a job that's wound back to stitch 0 doesn't ask for its garment to be hoop
       left: job 1 (rose) is sewing at stitch 0 of 10
 
       """
+  })
+}
+
+const corrected =
+  "thread red\n0 0\n1 0\n2 0\n3 0\n4 0\n5 0\nthread green\n0 1\n1 1\n2 1\n3 1\n4 1\n5 1\nend\n"
+
+const dot = "thread red\n0 0\nend\n"
+
+// Queues a job for each of these names and designs.
+fn with_queue(designs: [(Str, Str)], scene: fn()) {
+  with_jobs([], 0, () => {
+    for (name, design) in designs {
+      write_file("designs/{name}", design)
+      _ = output_of("add {name}\n", 0)
+    }
+
+    scene()
+  })
+}
+
+fn edit_saved(from: Str, to: Str) {
+  saved = read_file("state/jobs.json") else panic("the jobs have been saved")
+  write_file("state/jobs.json", saved.replace(from, to))
+}
+
+test "a reload gives the corrected design to each job of that name, once" {
+  with_queue([("rose", rose), ("dot", dot), ("rose", rose)], () => {
+    write_file("designs/rose", corrected)
+    expect output_of("reload rose\nstatus\n", 0) == """
+      job 1 (rose) is queued, with 10 stitches
+      job 2 (dot) is queued, with 1 stitch
+      job 3 (rose) is queued, with 10 stitches
+      job 1 (rose) now has the corrected design, with 12 stitches
+      job 3 (rose) now has the corrected design, with 12 stitches
+      job 1 (rose) is queued, with 12 stitches
+      job 2 (dot) is queued, with 1 stitch
+      job 3 (rose) is queued, with 12 stitches
+
+      """
+    expect output_of("add rose\nreload rose\nreload dot\n", 0) == """
+      job 1 (rose) is queued, with 12 stitches
+      job 2 (dot) is queued, with 1 stitch
+      job 3 (rose) is queued, with 12 stitches
+      job 4 (rose) is queued, with 12 stitches
+      rose hasn't changed
+      dot hasn't changed
+
+      """
+    for i, design in [corrected, dot, corrected] {
+      expect read_file("state/job-{i + 1}.copy") == design
+    }
+  })
+}
+
+test "a refused reload gives the first reason that applies, and changes nothing" {
+  with_queue([("rose", rose), ("dot", dot), ("rose", rose)], () => {
+    write_file("designs/rose", "thread red\n0 0\n1 zero\nend\n")
+    write_file("designs/lily", dot)
+    _ = main_host().edit_disk(disk => disk.files.swap_remove("designs/dot"))
+    files = main_host().edit_disk(disk => copy disk.files)
+    expect output_of("reload rose\nreload dot\nreload lily\nreload tulip\nreload\nstatus\n", 3)
+      == """
+        job 1 (rose) is queued, with 10 stitches
+        job 2 (dot) is queued, with 1 stitch
+        job 3 (rose) is queued, with 10 stitches
+        can't reload rose: line 3: expected `thread COLOR`, `X Y` or `end`
+        can't reload dot: designs/dot: no such file or folder
+        no unfinished job was added as lily
+        no unfinished job was added as tulip
+        {help}
+        job 1 (rose) is queued, with 10 stitches
+        job 2 (dot) is queued, with 1 stitch
+        job 3 (rose) is queued, with 10 stitches
+
+        """
+    expect main_host().edit_disk(disk => disk.files == files)
+  })
+}
+
+test "a reload goes by the exact name, and by the exact contents" {
+  designs: [(Str, Str)] = [
+    ("rose", rose),
+    ("rose 2", dot),
+    ("alias", rose),
+    ("rose", corrected),
+    ("rose 2", rose),
+  ]
+  with_queue(designs, () => {
+    edit_saved("alias", "./rose")
+    write_file("designs/rose 2", "# checked\n{dot}")
+    expect output_of("reload rose\nreload rose 2\nstatus\n", 0) == """
+      job 1 (rose) is queued, with 10 stitches
+      job 2 (rose 2) is queued, with 1 stitch
+      job 3 (./rose) is queued, with 10 stitches
+      job 4 (rose) is queued, with 12 stitches
+      job 5 (rose 2) is queued, with 10 stitches
+      job 1 (rose) now has the corrected design, with 12 stitches
+      job 2 (rose 2) now has the corrected design, with 1 stitch
+      job 5 (rose 2) now has the corrected design, with 1 stitch
+      job 1 (rose) is queued, with 12 stitches
+      job 2 (rose 2) is queued, with 1 stitch
+      job 3 (./rose) is queued, with 10 stitches
+      job 4 (rose) is queued, with 12 stitches
+      job 5 (rose 2) is queued, with 1 stitch
+
+      """
+  })
+}
+
+test "a reload passes over a finished job, and one of another name that has the same design" {
+  with_jobs([finished, sewing], 1, () => {
+    edit_saved(order(2), order(2).replace("rose", "lily"))
+    write_file("designs/rose", corrected)
+    expect output_of("reload rose\nstatus\ncancel 3\nreload rose\n", 3) == """
+      left: job 1 (rose) is finished
+      right: job 2 (lily) is sewing at stitch 2 of 10
+      job 3 (rose) is queued, with 10 stitches
+      left: not in the list of machines, so job 1 has to wait
+      right: not in the list of machines, so job 2 has to wait
+      job 3 (rose) now has the corrected design, with 12 stitches
+      left: job 1 (rose) is finished
+      right: job 2 (lily) is sewing at stitch 2 of 10
+      job 3 (rose) is queued, with 12 stitches
+      job 3 is canceled
+      no unfinished job was added as rose
+
+      """
+  })
+}
+
+test "a job that has begun keeps its design, and a reload that no job can take is refused" {
+  with_jobs([sewing, at_start], 1, () => {
+    write_file("designs/rose", corrected)
+    expect output_of("reload rose\nreload rose\nstatus\n", 3) == """
+      left: job 1 (rose) is sewing at stitch 2 of 10
+      right: job 2 (rose) is waiting at stitch 0 of 10. Hoop the garment, thread red, and type: thread right red
+      job 3 (rose) is queued, with 10 stitches
+      left: not in the list of machines, so job 1 has to wait
+      right: not in the list of machines, so job 2 has to wait
+      right: job 2 (rose) is loading
+      job 2 (rose) now has the corrected design, with 12 stitches
+      job 3 (rose) now has the corrected design, with 12 stitches
+      job 1 (rose) has begun, so it keeps its old design
+      can't reload rose: job 1 has begun
+      left: job 1 (rose) is sewing at stitch 2 of 10
+      right: job 2 (rose) is loading
+      job 3 (rose) is queued, with 12 stitches
+
+      """
+    expect read_file("state/job-1.copy") == rose and read_file("state/job-2.copy") == corrected
+  })
+}
+
+test "a reload mends a damaged copy of the same design, even for a job that has begun" {
+  with_jobs([sewing], 1, () => {
+    write_file("state/job-1.copy", each("", corrected))
+    expect output_of("reload rose\nreload rose\n", 0).ends_with(
+      "wait\njob 1 (rose) now has the corrected design, with 10 stitches\nrose hasn't changed\n"
+    )
+    expect read_file("state/job-1.copy") == rose
   })
 }

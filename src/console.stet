@@ -1,7 +1,7 @@
 // The operator's commands, which are typed one to a line.
 import io
 import tasks
-import ./design
+import ./design { Outline }
 import ./job { Obstacle, Order }
 import ./protocol { JobId }
 import ./screen { say }
@@ -10,6 +10,7 @@ import ./store { Saved, Store }
 
 type Command =
   | add(file: Text)
+  | reload(file: Text)
   | thread(machine: Text, color: Text)
   | pause(JobId)
   | wind(JobId, stitch: Size)
@@ -20,11 +21,12 @@ type Command =
 
 type Refusal { message: Text }
 
-const help = "commands: add FILE, thread MACHINE COLOR, pause JOB, wind JOB STITCH, retry JOB, cancel JOB, status, quit"
+const help = "commands: add FILE, reload FILE, thread MACHINE COLOR, pause JOB, wind JOB STITCH, retry JOB, cancel JOB, status, quit"
 
 fn parse(line: Str) -> Command? {
   match line.words().list() {
     ["add", _, ..] => :add(line.trim().trim_prefix("add").trim())  // The name may have spaces.
+    ["reload", _, ..] => :reload(line.trim().trim_prefix("reload").trim())
     ["thread", machine, color] => :thread(machine, color)
     ["pause", id] => :pause(try protocol.parse_job_id(id))
     ["wind", id, stitch] => :wind(try protocol.parse_job_id(id), try parse_stitch(stitch))
@@ -74,6 +76,7 @@ fn carry_out(store: Store, designs: Path, line: Str) {
   command = parse(line) else fail Refusal { message: help }
   match command {
     :add(name) => add(store, designs, name)
+    :reload(name) => reload(store, designs, name)
     :thread(machine, color) => if not store.change(
       (edit shop) => shop.confirm_thread(machine, color)
     ) {
@@ -129,16 +132,46 @@ fn add(store: Store, designs: Path, name: Str) {
       and parsed.outline == outline
   }
 
-  path = designs.inside(name) else fail cannot_add(name, "it isn't in the designs folder")
-  file = io.read(path) catch e { fail cannot_add(name, "{e.unquoted()}") }
-  parsed = (design.parse_on_thread(file) catch e {
-    fail cannot_add(name, "line {e.line_number}: {e.problem.message}")
-  }) else fail cannot_add(name, "the spooler is shutting down")
-
-  id = store.add(name, parsed.outline, file)
-  screen.show_order(Order { id, name, outline: parsed.outline })
+  (file, outline) = read_design(designs, name, "add")
+  id = store.add(name, outline, file)
+  screen.show_order(Order { id, name, outline })
 }
 
-fn cannot_add(name: Str, reason: Str) -> Refusal {
-  Refusal { message: "can't add {name}: {reason}" }
+fn reload(store: Store, designs: Path, name: Str) {
+  no_job = Refusal { message: "no unfinished job was added as {name}" }
+  if Saved.get().unfinished(name).is_empty() { fail no_job }
+  (file, outline) = read_design(designs, name, "reload")
+  corrected = store.reload(name, outline, file)
+
+  // The machines have carried on, so the last of the jobs may have finished by now.
+  orders = Saved.get().unfinished(name)
+  begun = orders.filter(order => order.outline.digest != outline.digest)
+  if corrected.is_empty() {
+    if orders.is_empty() { fail no_job }
+    if begun.first() is some(order) { fail cannot("reload", name, "job {order.id} has begun") }
+    say("{name} hasn't changed")
+  }
+
+  for id in corrected {
+    say("job {id} ({name}) now has the corrected design, with {screen.stitch_count(outline)}")
+  }
+
+  for order in begun {
+    say("job {order.id} ({name}) has begun, so it keeps its old design")
+  }
+}
+
+// Returns the file's contents and their outline. `verb` is the command that a refusal names.
+fn read_design(designs: Path, name: Str, verb: Str) -> (List<u8>, Outline) {
+  path = designs.inside(name) else fail cannot(verb, name, "it isn't in the designs folder")
+  file = io.read(path) catch e { fail cannot(verb, name, "{e.unquoted()}") }
+  parsed = (design.parse_on_thread(file) catch e {
+    fail cannot(verb, name, "line {e.line_number}: {e.problem.message}")
+  }) else fail cannot(verb, name, "the spooler is shutting down")
+
+  (file, parsed.outline)
+}
+
+fn cannot(verb: Str, name: Str, reason: Str) -> Refusal {
+  Refusal { message: "can't {verb} {name}: {reason}" }
 }

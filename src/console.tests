@@ -6,6 +6,8 @@ test "any machine and any color can be typed" (machine: Word, color: Word) {
 
 test parse {
   "  thread  Left   Red " => :thread("Left", "Red")
+  " reload  rose 2 "      => :reload("rose 2")
+  "reload"                => none
   "pause 12"              => :pause(12)
   "pause"                 => none
   "wind 12 04"            => :wind(12, 4)

@@ -4,6 +4,7 @@ import printf
 import queue
 import system
 import tasks
+import ./design { Outline }
 import ./job { Hold, Job, Order }
 import ./shop { Shop }
 
@@ -39,10 +40,10 @@ pub fn while_printing<R: Owned>(work: fn() -> R fails io.Error) -> R {
   result
 }
 
+pub fn stitch_count(outline: Outline) -> Text { outline.size.with_noun("stitch", "stitches") }
+
 pub fn show_order(order: Order) {
-  say(
-    "job {order.id} ({order.name}) is queued, with {order.outline.size.with_noun("stitch", "stitches")}"
-  )
+  say("job {order.id} ({order.name}) is queued, with {stitch_count(order.outline)}")
 }
 
 pub fn show_job(job: Job) {

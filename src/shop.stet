@@ -88,6 +88,17 @@ pub fn Shop.job_on(self, machine: Str) -> read Job? {
   @jobs.first_where(job => job.machine == machine)
 }
 
+// The unfinished jobs that were added under exactly this name, in order of number.
+pub fn Shop.unfinished(self, name: Str) -> List<Order> {
+  on_machines = @jobs.filter(job => job.status() is not :finished).map(job => job.order)
+  (on_machines + @queue).filter(order => order.name == name)
+}
+
+pub fn Shop.has_design(self, id: JobId, digest: Str) -> Bool {
+  @queue.any(order => order.id == id and order.outline.digest == digest)
+    or @jobs.any(job => job.order.id == id and job.order.outline.digest == digest)
+}
+
 // The checkpoint of this machine's job, or 0 if it has none.
 pub fn Shop.sewn_on(self, machine: Str) -> Size { @job_on(machine)?.sewn else 0 }
 
@@ -104,6 +115,17 @@ pub fn Shop.add(edit self, name: Str, outline: Outline) -> JobId {
   @next_id = id.checked_add(1) else panic("no shop adds 2^63 jobs")
   @queue.push(Order { id, name, outline })
   id
+}
+
+// Gives this design to the jobs that were added under this name, except those that have begun.
+pub fn Shop.reload(edit self, name: Str, outline: Outline) {
+  for edit job in @jobs {
+    if job.order.name == name { job.reload(outline) }
+  }
+
+  for edit order in @queue {
+    if order.name == name and order.outline.digest != outline.digest { order.outline = outline }
+  }
 }
 
 // Whether a report from this machine would move anything on.

@@ -2,7 +2,7 @@
 // on it, so a stop at any moment loses nothing.
 //
 //     jobs.json    the Shop
-//     job-N.copy   job N's design file, as it was when the job was added
+//     job-N.copy   job N's design file, as it was when the job was added or last reloaded
 import io
 import json
 import semaphore
@@ -13,7 +13,16 @@ import ./screen
 import ./shop { Shop }
 
 // The shop as it was last saved.
-pub shared port Saved = Latest { get, set, has_work_for, is_held, stopping, set_stopping }
+pub shared port Saved = Latest {
+  get,
+  set,
+  has_design,
+  has_work_for,
+  is_held,
+  stopping,
+  set_stopping,
+}
+
 pub const changed = tasks.Notify.new()
 
 // A change waits for the disk, so changes take turns.
@@ -28,6 +37,8 @@ fn Latest.set(edit self, take shop: Shop) {
   @shop = shop
   changed.wake_all()
 }
+
+fn Latest.has_design(self, id: JobId, digest: Str) -> Bool { @shop.has_design(id, digest) }
 
 fn Latest.has_work_for(self, machine: Str) -> Bool { @shop.has_work_for(machine) }
 
@@ -176,6 +187,39 @@ pub fn Store.add(self, name: Str, outline: Outline, file: [u8]) -> JobId {
     io.save(@copy_path(id), file)
     id
   })
+}
+
+// Gives the design to the jobs of this name that can take it, and returns them in order of number.
+//
+// The shop is saved before the copies, so that no stop leaves a job needing a design that has been
+// overwritten. It can leave one with its old copy, which the next reload finds and replaces.
+pub fn Store.reload(self, name: Str, outline: Outline, file: [u8]) -> List<JobId> {
+  earlier = @change((edit shop) => {
+    orders = shop.unfinished(name)
+    shop.reload(name, outline)
+    orders
+  })
+
+  // The machines carry on meanwhile. None of them needs a reloaded job's copy until the operator's
+  // next command confirms its thread or winds it.
+  var corrected = List<JobId>()
+  tasks.uncanceled(
+    forever,
+    () => for order in earlier {
+      is_stale = order.outline.digest != outline.digest or not @has_copy(order.id, file)
+      if is_stale and Saved.has_design(order.id, outline.digest) {
+        io.save(@copy_path(order.id), file)
+        corrected.push(order.id)
+      }
+    },
+  )
+
+  corrected
+}
+
+// A copy that can't be read is no more use than a wrong one.
+fn Store.has_copy(self, id: JobId, file: [u8]) -> Bool {
+  (io.read(@copy_path(id)) == file) catch _ { false }
 }
 
 // Makes a change that may stop this job. No batch or wind of it is sent from now until that's
