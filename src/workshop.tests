@@ -45,6 +45,7 @@ pub type Mishap =
 pub data FakeMachine {
   name: Text,
   stitch_time: Duration = 1s,
+  load_time: Duration? = none,
   mishap: Mishap? = none,
   // It ignores the requests that start with this.
   ignores: Text? = none,
@@ -62,11 +63,12 @@ pub data FakeMachine {
 pub shared port Floor = Workshop { machine, set, accept, load, sew, wind, garments }
 
 // `garments` has the stitch that each job's garment needs next, and `furthest` has the most that
-// this has ever been.
+// this has ever been. `digests` has the design of each garment's first stitch.
 pub type Workshop {
   machines: List<FakeMachine>,
   garments: Map<Text, Int> = Map(),
   furthest: Map<Text, Int> = Map(),
+  digests: Map<Text, Text> = Map(),
 }
 
 pub fn Workshop.new() -> Workshop {
@@ -92,6 +94,7 @@ fn Workshop.load(edit self, index: Int, job: Str, digest: Str) {
 fn Workshop.sew(edit self, index: Int, job: Str, digest: Str, stitch: Str) {
   edit machine = @machines[index]
   expect machine.job == job and machine.digest == digest
+  expect @digests.get_or_insert(job, digest) == digest
   edit on_garment = @garments.get_or_insert(job, 0)
   (place, color) = expected_stitch(digest, on_garment)
   expect stitch == place and machine.sewn == on_garment
@@ -122,7 +125,10 @@ fn obey(index: Int, request: Str) {
   change_machine(index, machine => machine.is_busy = true)
   match words {
     ["status"] => {}
-    ["load", job, digest] => Floor.load(index, job, digest)
+    ["load", job, digest] => {
+      Floor.load(index, job, digest)
+      if Floor.machine(index).load_time is some(time) { _ = tasks.sleep(time) }
+    }
     ["sew", job, digest, from, _, ..] => {
       expect from.to_int() == Floor.machine(index).sewn
       for stitch in words[4..] {

@@ -1,0 +1,140 @@
+// Reloads jobs on the machines in workshop.tests. The rose's file is corrected to be the tulip.
+import server/scenarios { HostProcess, kill, power_loss, set_disk_fault, wait, write_file }
+import ./workshop {
+  Floor, Workshop, change_machine, digest_of, enter, in_workshop, last_line, left, right, rose,
+  sewn, start_spooler, thread, tulip, two_machines,
+}
+
+with scenarios, Floor = Workshop.new()
+
+fn reload(spooler: HostProcess) {
+  write_file("designs/rose", tulip)
+  enter(spooler, "reload rose")
+}
+
+// The job has to be waiting for its first thread, and is then sewn to its end.
+fn sew_corrected(spooler: HostProcess, index: Int, job: Int) {
+  wait(1m)
+  name = workshop.names[index]
+  expect sewn(job) == 0
+  expect spooler.stdout().lines().last_where(line => line.starts_with("{name}: job"))
+    == "{name}: job {job} (rose) is waiting at stitch 0 of 7. Hoop the garment, thread blue, and type: thread {name} blue"
+  expect Floor.machine(index).digest == digest_of(tulip)
+  for color in ["blue", "gold", "blue"] {
+    thread(spooler, index, color)
+    wait(6s)
+  }
+
+  expect sewn(job) == 7
+}
+
+test "the garment that's being sewn is finished in its old design, and the rest are corrected" {
+  in_workshop(() => {
+    var spooler = start_spooler(two_machines)
+    enter(spooler, "add rose\nadd rose\nadd rose")
+    (busy, waiting) = if Floor.machine(left).job == "1" { (left, right) } else { (right, left) }
+    thread(spooler, busy, "red")
+    wait(each(0s, 3s, 6s))
+    reload(spooler)
+    expect spooler.stdout().contains("job 1 (rose) has begun, so it keeps its old design")
+    expect not spooler.stdout().contains("HELD")
+
+    // After a restart, the old design has to come from the job's copy.
+    if each(false, true) {
+      power_loss()
+      spooler = start_spooler(two_machines)
+    }
+
+    wait(10s)
+    expect Floor.machine(busy).digest == digest_of(rose)
+    thread(spooler, busy, "green")
+    wait(5s)
+    expect sewn(1) == 7
+    sew_corrected(spooler, waiting, 2)
+    sew_corrected(spooler, busy, 3)
+  })
+}
+
+test "a thread that was confirmed for the old design doesn't start the corrected one" {
+  in_workshop(() => {
+    var spooler = start_spooler("{workshop.one_machine} --timeout 5s")
+    enter(spooler, "add rose")
+    change_machine(left, machine => machine.ignores = "")
+    thread(spooler, left, "red")
+    reload(spooler)
+    change_machine(left, machine => machine.ignores = none)
+    if each(false, true) {
+      kill()
+      spooler = start_spooler()
+    }
+
+    sew_corrected(spooler, left, 1)
+  })
+}
+
+test "a reload while the old design is on its way to the machine is followed by the new one" {
+  in_workshop(() => {
+    spooler = start_spooler("{workshop.one_machine} --timeout 5s")
+    if each(false, true) {
+      change_machine(left, machine => machine.ignores = "load")
+      enter(spooler, "add rose")
+      change_machine(left, machine => machine.ignores = none)
+    } else {
+      // The machine has loaded the design, and its answer is late.
+      change_machine(left, machine => machine.load_time = 2s)
+      enter(spooler, "add rose")
+    }
+
+    reload(spooler)
+    sew_corrected(spooler, left, 1)
+  })
+}
+
+test "a held job takes the corrected design, but its machine gets nothing until the operator says" {
+  in_workshop(() => {
+    spooler = start_spooler()
+    enter(spooler, "add rose")
+    enter(spooler, "pause 1")
+    reload(spooler)
+    wait(1m)
+    expect last_line(spooler) == "job 1 (rose) now has the corrected design, with 7 stitches"
+    expect Floor.machine(left).digest == digest_of(rose)
+    enter(spooler, each("retry 1", "wind 1 0"))
+    sew_corrected(spooler, left, 1)
+  })
+}
+
+test "a wind whose old design is still being read isn't sent after a reload" {
+  in_workshop(() => {
+    spooler = start_spooler()
+    enter(spooler, "add rose")
+    write_file("designs/rose", tulip)
+    set_disk_fault(:stalled("state/job-1.copy"))
+    enter(spooler, "wind 1 0")
+    enter(spooler, "pause 1\nreload rose\nwind 1 0")
+    set_disk_fault(:ok)
+    sew_corrected(spooler, left, 1)
+    winds = Floor.machine(left).requests.filter(((line, _)) => line.starts_with("wind"))
+    expect winds.map(((line, _)) => line) == ["wind 1 {digest_of(tulip)} 0 0,1"]
+  })
+}
+
+test "a machine is fed while a reload writes its copies, and a shutdown lets it finish them" {
+  in_workshop(() => {
+    spooler = start_spooler()
+    enter(spooler, "add banner\n{"add rose\n".repeat(20)}")
+    wait(5s)
+    thread(spooler, left, "red")
+    change_machine(left, machine => machine.stitch_time = 100ms)
+    wait(2s)
+    set_disk_fault(:slow(100ms))
+    reload(spooler)
+    wait(1s)
+    before = sewn(1)
+    wait(1s)
+    expect sewn(1) > before and not spooler.stdout().contains("corrected")
+
+    spooler.signal(:term)
+    expect spooler.wait_for_exit(10s) == 143 and spooler.stdout().count("corrected") == 20
+  })
+}
