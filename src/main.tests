@@ -121,6 +121,30 @@ test "whatever fails, a job is added whole or not at all" with scenarios {
   with_designs(() => check_all_or_nothing(spooler, input: "add rose\n", reads: [show]))
 }
 
+test "whatever cuts a reload short, typing it again completes it" with scenarios {
+  with_designs(() => {
+    _ = answer_to("add rose\nadd rose\n")
+    write_file("designs/rose", "thread red\n0 0\nend\n")
+    check_all_or_nothing(spooler, input: "reload rose\n", reads: ["{spooler} --batch 1"])
+  })
+}
+
+test "whatever fails, a reload that has been printed is saved, with its copies" with scenarios {
+  with_designs(() => {
+    dot = "thread red\n0 0\nend\n"
+    _ = answer_to("add rose\nadd rose\n")
+    write_file("designs/rose", dot)
+    var printed = ""
+    simulate(() => printed = run_command(spooler, input: "reload rose\n").stdout)
+    if each(false, true) { scenarios.power_loss() }
+    if not printed.contains("corrected") { _ = answer_to("reload rose") }
+
+    expect answer_to("status")
+      == "job 1 (rose) is queued, with 1 stitch\njob 2 (rose) is queued, with 1 stitch\n"
+    expect read_file("state/job-1.copy") == dot and read_file("state/job-2.copy") == dot
+  })
+}
+
 test "a second spooler is refused" with scenarios {
   with_designs(() => {
     _ = start_command(spooler)

@@ -138,3 +138,21 @@ test "a machine is fed while a reload writes its copies, and a shutdown lets it 
     expect spooler.wait_for_exit(10s) == 143 and spooler.stdout().count("corrected") == 20
   })
 }
+
+test "a job that a kill left with its old copy is held, and is sewn after another reload" {
+  in_workshop(() => {
+    first = start_spooler()
+    enter(first, "add rose")
+    reload(first)
+    kill()
+    write_file("state/job-1.copy", rose)
+
+    second = start_spooler()
+    thread(second, left, "blue")
+    expect last_line(second).contains("HELD at stitch 0 of 7: the spooler's copy")
+    reload(second)
+    expect last_line(second) == "job 1 (rose) now has the corrected design, with 7 stitches"
+    enter(second, "retry 1")
+    sew_corrected(second, left, 1)
+  })
+}

@@ -273,6 +273,8 @@ const refusals: List<Text> = [
   "has to be paused first",
   "can't be wound past",
   "isn't held",
+  "can't reload",
+  "no unfinished job",
 ]
 
 type Rescues = List<Rescue> where it.size <= 12
@@ -305,5 +307,63 @@ test "pauses, winds, mishaps and restarts in any order leave every job finished 
     attend_and_wind(spooler, 30)
     enter(spooler, "status")
     expect last_line(spooler) == "there are no jobs" and sewn(1) == 7 and sewn(2) == 7
+  })
+}
+
+test "whatever fails during a reload, each garment is sewn whole in one design" {
+  in_workshop(() => {
+    first = start_spooler(two_machines)
+    enter(first, "add rose\nadd rose\nadd rose")
+    thread(first, left, "red")
+    write_file("designs/rose", workshop.tulip)
+    simulate(() => {
+      enter(first, "reload rose")
+      attend(first, 1)
+    })
+
+    kill()
+    second = start_spooler(two_machines)
+    enter(second, "reload rose")
+    attend(second, 20)
+    expect [1, 2, 3].all(job => sewn(job) == 7)
+    expect Floor.digest_on("3") == workshop.digest_of(workshop.tulip)
+  })
+}
+
+type Correction = step(Step) | reload(is_tulip: Bool) | pause_and_reload(Side, is_tulip: Bool)
+type Corrections = List<Correction> where it.size <= 12
+
+test "reloads, drops and restarts in any order leave each garment in the design last printed" (
+  corrections: Corrections,
+) {
+  in_workshop(() => {
+    var spooler = start_spooler(two_machines)
+    enter(spooler, "add rose\nadd rose\nadd rose")
+    var designs: List<Text> = List.filled(3, workshop.rose)
+    for correction in corrections {
+      (command, is_tulip) = match correction {
+        :step(step) => {
+          has_refused = refusals.any(refusal => spooler.stdout().contains(refusal))
+          take_step(edit spooler, step, has_refused)
+          continue
+        }
+        :reload(is_tulip) => ("reload rose", is_tulip)
+        :pause_and_reload(side, is_tulip) =>
+          ("pause {side + 1}\nreload rose\nretry {side + 1}", is_tulip)
+      }
+
+      design = if is_tulip { workshop.tulip } else { workshop.rose }
+      write_file("designs/rose", design)
+      seen = spooler.stdout().size
+      enter(spooler, command)
+      for i in 0..3 {
+        if spooler.stdout()[seen..].contains("job {i + 1} (rose) now has") { designs[i] = design }
+      }
+    }
+
+    attend(spooler, 24)
+    for i, design in designs {
+      expect sewn(i + 1) == 7 and Floor.digest_on("{i + 1}") == workshop.digest_of(design)
+    }
   })
 }

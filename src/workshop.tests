@@ -60,7 +60,7 @@ pub data FakeMachine {
   requests: List<(Text, Moment)> = [],
 }
 
-pub shared port Floor = Workshop { machine, set, accept, load, sew, wind, garments }
+pub shared port Floor = Workshop { machine, set, accept, load, sew, wind, garments, digest_on }
 
 // `garments` has the stitch that each job's garment needs next, and `furthest` has the most that
 // this has ever been. `digests` has the design of each garment's first stitch.
@@ -80,6 +80,8 @@ fn Workshop.machine(self, index: Int) -> FakeMachine { @machines[index] }
 fn Workshop.set(edit self, index: Int, take machine: FakeMachine) { @machines[index] = machine }
 
 fn Workshop.garments(self) -> Map<Text, Int> { @garments }
+
+fn Workshop.digest_on(self, job: Str) -> Text? { @digests.get(job) }
 
 fn Workshop.accept(edit self, index: Int) -> Int {
   @machines[index].connections += 1
