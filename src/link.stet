@@ -264,17 +264,13 @@ fn Link.prepare(edit self, at: Checkpoint, status: Status) -> Bool {
 
   if @design?.outline.digest != at.digest { @design = @store.read_copy(at.job) }
 
-  // A shutdown may have cut that read short, or the operator may have stopped the job by now.
+  // A shutdown may have cut that read short, or the operator may have stopped or reloaded the job
+  // by now.
   if is_shutting_down() or Saved.stopping() == at.job { return false }
   shop = Saved.get()
   job = shop.job_on(@machine.name) else return false
-  if job.status() != status { return false }
-
-  if @design is some(design)
-      and design.outline == job.order.outline
-      and design.outline.digest == at.digest {
-    return true
-  }
+  if job.status() != status or job.order.outline.digest != at.digest { return false }
+  if @design is some(design) and design.outline == job.order.outline { return true }
 
   @store.change((edit now) => now.hold(at.job, :damaged_copy))
   false
