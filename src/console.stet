@@ -63,11 +63,12 @@ pub fn run(store: Store, designs: Path) -> Bool {
 }
 
 fn carry_out(store: Store, designs: Path, line: Str) {
-  // Nothing is confirmed, paused, wound, retried or canceled but what this line names.
+  // Nothing is confirmed, reloaded, paused, wound, retried or canceled but what this line names.
   claim before Shop.confirm_thread(_, machine, color) {
     parse(line) is some(:thread(named, typed)) and named == machine and typed == color
   }
 
+  claim before Shop.reload(_, name, _) { parse(line) is some(:reload(typed)) and typed == name }
   claim before Shop.pause(_, id) { parse(line) == :pause(id) }
   claim before Shop.wind(_, id, stitch) { parse(line) == :wind(id, stitch) }
   claim before Shop.release(_, id) { parse(line) == :retry(id) }
@@ -138,6 +139,13 @@ fn add(store: Store, designs: Path, name: Str) {
 }
 
 fn reload(store: Store, designs: Path, name: Str) {
+  // The jobs' outline and their copies are of the same reading of the file.
+  claim before Store.reload(_, _, outline, file) {
+    last design.parse_on_thread(bytes) returned some(parsed)
+      and bytes == file
+      and parsed.outline == outline
+  }
+
   no_job = Refusal { message: "no unfinished job was added as {name}" }
   if Saved.get().unfinished(name).is_empty() { fail no_job }
   (file, outline) = read_design(designs, name, "reload")

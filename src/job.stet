@@ -82,6 +82,7 @@ pub type Job {
   claim every method { @machine == old @machine }
   claim every method except [reload] { @order == old @order }
   claim every method except [hear] { @is_loaded == old @is_loaded }
+  claim every method except [reload, hear, wind_machine] { @replaced == old @replaced }
   // Only a machine's report moves the checkpoint. The other three are private parts of `hear`.
   claim every method except [hear, move_to, settle, wind_machine] {
     @sewn == old @sewn and @sent <= old @sent
@@ -226,6 +227,17 @@ pub spec fn Job.is_reported_at(self, report: Report, stitch: Int) -> Bool {
     and at.sewn == stitch
 }
 
+// Whether it says that it's at stitch 0 of a design that a reload has taken from this job.
+pub spec fn Job.is_reported_in_replaced(self, report: Report) -> Bool {
+  report.machine == @machine
+    and report.checkpoint is some(at)
+    and at.job == @order.id
+    and at.digest != @order.outline.digest
+    and at.sewn == 0
+    and @replaced is some(digests)
+    and digests.has(at.digest)
+}
+
 // Whether this is the request to wind this job, in its design, to the stitch that was last named.
 pub spec fn Job.is_wind_for_it(self, request: Request) -> Bool {
   request is :wind(to)
@@ -273,9 +285,11 @@ pub fn Job.hear(edit self, report: Report, asked: Request, batch_size: BatchSize
   claim @sewn <= old @furthest() or (@sewn == old @sent and is_at_batch_end)
 
   // A wind is only asked for if the operator wants it, with no batch outstanding, and it never
-  // replaces another job or design.
+  // replaces another job or design, except an unsewn one that a reload has replaced.
+  spec is_in_replaced = old @is_reported_in_replaced(report)
   spec can_be_wound = report.machine == old @machine
     and (report.checkpoint is none
+      or is_in_replaced
       or (report.checkpoint is some(at) and old @is_reported_at(report, at.sewn)))
   claim (result is some(:wind(_))) == (is_winding and can_be_wound and not answers_wind)
   claim if result is some(:wind(to)) { @is_wind_for_it(:wind(to)) and @sent == @sewn }
@@ -299,13 +313,21 @@ pub fn Job.hear(edit self, report: Report, asked: Request, batch_size: BatchSize
   }
 
   // Once the design is loaded, any other report holds a job that isn't being wound, and it's never
-  // loaded over.
+  // loaded over. The exception is a corrected design, which is loaded over the one that it
+  // replaced.
   spec agrees = is_at_checkpoint or is_at_batch_end
-  claim if old @is_loaded and not is_winding and not agrees {
+  spec needs_correcting = is_in_replaced
+    and old @stage is :active | :rechecking
+    and asked != :load((old @order).id, (old @order).outline.digest)
+  claim if needs_correcting { result is some(:load(_, _)) and @status() is :loading }
+  claim if old @is_loaded and not is_winding and not agrees and not needs_correcting {
     @stage is :held(_) and @sewn == old @sewn
   }
 
-  claim if old @is_loaded { @is_loaded and result is not some(:load(_, _)) }
+  claim if old @is_loaded {
+    @is_loaded and (result is not some(:load(_, _)) or needs_correcting)
+  }
+
   claim if @stage is :held(_) { result is none }
   claim if old @stage is :held(_) and report.machine != @machine { self == old self }
 
@@ -316,13 +338,16 @@ pub fn Job.hear(edit self, report: Report, asked: Request, batch_size: BatchSize
     job == @order.id
       and digest == @order.outline.digest
       and report.machine == @machine
-      and report.checkpoint?.job != job
-      and not (asked is :load(earlier, _) and earlier == job)
+      and (needs_correcting
+        or (report.checkpoint?.job != job and not (asked is :load(earlier, _) and earlier == job)))
   }
+
+  // A reloaded job waits until its machine has said that it's at stitch 0 of the corrected design.
+  claim @replaced == old @replaced or (@replaced is none and old @is_reported_at(report, 0))
 
   // A machine that answers a batch without having sewn all of it is held.
   claim if old @is_loaded and not is_winding and asked is :sew(_) and not is_at_batch_end {
-    @stage is :held(_)
+    @stage is :held(_) or needs_correcting
   }
 
   // Once the job's own machine has disagreed, winding it on to the batch's end won't be accepted.
@@ -391,6 +416,7 @@ pub fn Job.hear(edit self, report: Report, asked: Request, batch_size: BatchSize
 // Makes this stitch the checkpoint, with no batch outstanding.
 fn Job.move_to(edit self, stitch: Size) {
   proved require stitch <= @order.outline.size
+  proved require @replaced is none or stitch == 0
   proved require if @confirmed_at is some(at) {
     at <= stitch and every change in @order.outline.changes { not (at < change.at <= stitch) }
   }
@@ -521,13 +547,35 @@ pub fn Job.release(edit self) -> Bool {
 
 // Whether the garment may have stitches of the job's design. A machine that stops inside its first
 // batch leaves the checkpoint at 0, and its job is then held at another stitch, and wound.
-pub fn Job.has_begun(self) -> Bool {
+fn Job.has_begun(self) -> Bool {
   @furthest() > 0 or @sent > 0 or (@is_loaded and @stage is :held(:other_stitch(_)) | :winding(_))
+}
+
+// Whether `now` is this job after a reload. If it takes the design, it has no thread, and has to be
+// loaded again, but it keeps its number, its machine and any hold.
+pub spec fn Job.is_reloaded_as(self, now: Job, outline: Outline) -> Bool {
+  may_be_in_first_batch = @is_loaded and @stage is :held(:other_stitch(_)) | :winding(_)
+  is_unsewn = @sent == 0 and @wound_from is none and not may_be_in_first_batch
+  if is_unsewn and @order.outline.digest != outline.digest {
+    now.order == Order { ..@order, outline }
+      and (now.machine, now.stage, now.is_loaded) == (@machine, @stage, @is_loaded)
+      and now.replaced is not none
+  } else {
+    now == self
+  }
 }
 
 // Takes the corrected design, unless the job has it already, or has begun. A checkpoint means
 // nothing in another design.
 pub fn Job.reload(edit self, outline: Outline) {
+  claim (old self).is_reloaded_as(self, outline)
+
+  // Only a design that the job has had is ever loaded over.
+  claim if self != old self {
+    @replaced is some(digests)
+      and digests == (old @replaced else []) + [(old @order).outline.digest]
+  }
+
   if @order.outline.digest == outline.digest or @has_begun() { return }
   var replaced = @replaced else List<Word>()
   replaced.push(@order.outline.digest)

@@ -255,6 +255,14 @@ fn Link.prepare(edit self, at: Checkpoint, status: Status) -> Bool {
       and after Store.read_copy returned _ { Saved.get called }
   }
 
+  // A request that a reload has overtaken isn't taken for a damaged copy.
+  claim before Store.change(_) {
+    last Saved.get returned shop
+      and shop.jobs.any(
+        job => job.machine == (old @machine).name and job.order.outline.digest == at.digest
+      )
+  }
+
   // A read that a shutdown cut short isn't taken for a damaged copy.
   claim before Shop.hold(_, held, _) {
     held == at.job

@@ -25,9 +25,10 @@ claim never uses Saved.set except [Store.change]
 // Files are only removed by the function whose claim says which.
 claim never uses io.remove except [Store.remove_unused_copies]
 
-// Only a typed command confirms a thread, pauses or winds a job, ends a hold or drops a job, and
-// only a start replaces the whole shop.
+// Only a typed command confirms a thread, reloads, pauses or winds a job, ends a hold or drops a
+// job, and only a start replaces the whole shop.
 claim never uses Shop.confirm_thread except [console.carry_out]
+claim never uses Shop.reload except [console.carry_out]
 claim never uses Shop.pause except [console.carry_out]
 claim never uses Shop.wind except [console.carry_out]
 claim never uses Shop.release except [console.carry_out]

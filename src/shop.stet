@@ -28,10 +28,11 @@ pub type Shop {
   claim every job in @jobs { job.order.id < @next_id }
   claim every order in @queue { order.id < @next_id }
   // A job only leaves if it's canceled or finished, and it never moves to another machine.
-  claim every method except [cancel] {
+  // `reload` changes orders, so it has its own claims for this and the other rules that match them.
+  claim every method except [cancel, reload] {
     every order in old @queue { @queue.has(order) or @jobs.any(job => job.order == order) }
   }
-  claim every method except [cancel] {
+  claim every method except [cancel, reload] {
     every was in old @jobs {
       was.status() is :finished
         or @jobs.any(
@@ -43,7 +44,7 @@ pub type Shop {
     }
   }
   // Only a machine's report moves a checkpoint.
-  claim every method except [hear] {
+  claim every method except [hear, reload] {
     every job in @jobs {
       (old @jobs).any(
         was => was.order == job.order and was.sewn == job.sewn and was.sent >= job.sent
@@ -66,7 +67,7 @@ pub type Shop {
         or (old @jobs).any(was => was.order == job.order and was.confirmed_at == job.confirmed_at)
     }
   }
-  claim every method except [release, wind, cancel] {
+  claim every method except [release, wind, cancel, reload] {
     every was in old @jobs {
       if was.status() is :held(_) {
         @jobs.any(job => job.order == was.order and job.status() == was.status())
@@ -90,11 +91,28 @@ pub fn Shop.job_on(self, machine: Str) -> read Job? {
 
 // The unfinished jobs that were added under exactly this name, in order of number.
 pub fn Shop.unfinished(self, name: Str) -> List<Order> {
+  claim every order: Order {
+    result.has(order)
+      == (order.name == name
+        and (@queue.has(order)
+          or @jobs.any(job => job.order == order and job.status() is not :finished)))
+  }
+
   on_machines = @jobs.filter(job => job.status() is not :finished).map(job => job.order)
   (on_machines + @queue).filter(order => order.name == name)
 }
 
 pub fn Shop.has_design(self, id: JobId, digest: Str) -> Bool {
+  claim every job in @jobs {
+    if job.order.id == id { result == (job.order.outline.digest == digest) }
+  }
+
+  claim every order in @queue {
+    if order.id == id { result == (order.outline.digest == digest) }
+  }
+
+  claim if result { @has(id) }
+
   @queue.any(order => order.id == id and order.outline.digest == digest)
     or @jobs.any(job => job.order.id == id and job.order.outline.digest == digest)
 }
@@ -119,6 +137,30 @@ pub fn Shop.add(edit self, name: Str, outline: Outline) -> JobId {
 
 // Gives this design to the jobs that were added under this name, except those that have begun.
 pub fn Shop.reload(edit self, name: Str, outline: Outline) {
+  // No job is lost, renumbered or reordered, and only those of this name change.
+  claim @next_id == old @next_id and @queue.size == old @queue.size and @jobs.size == old @jobs.size
+  claim every i, was in old @queue {
+    @queue[i]
+      == if was.name == name and was.outline.digest != outline.digest {
+        Order { ..was, outline }
+      } else {
+        was
+      }
+  }
+
+  claim every i, was in old @jobs {
+    if was.order.name == name { was.is_reloaded_as(@jobs[i], outline) } else { @jobs[i] == was }
+  }
+
+  // No garment is spoiled. Progress is never lost or carried over to another design, no hold ends,
+  // and a thread that was confirmed for one design never starts another.
+  claim every i, was in old @jobs {
+    (@jobs[i].sewn, @jobs[i].sent, @jobs[i].furthest()) == (was.sewn, was.sent, was.furthest())
+      and (was.status() is not :held(_) or @jobs[i].status() == was.status())
+      and (@jobs[i] == was
+        or (was.furthest() == 0 and was.sent == 0 and @jobs[i].confirmed_at is none))
+  }
+
   for edit job in @jobs {
     if job.order.name == name { job.reload(outline) }
   }
@@ -173,7 +215,7 @@ pub fn Shop.hear(
       job.machine == machine
         and job.order.id == id
         and job.order.outline.digest == digest
-        and not job.is_loaded
+        and (not job.is_loaded or job.is_reported_in_replaced(report))
     }
   }
 
@@ -221,7 +263,9 @@ pub fn Shop.hear(
             job.sewn == was.sent and (job.status() is :held(_)) == (was.status() is :held(_))
           } else {
             job.sewn == was.sewn
-              and (was.is_reported_at(report, was.sewn) or job.status() is :held(_))
+              and (was.is_reported_at(report, was.sewn)
+                or job.status() is :held(_)
+                or (was.is_reported_in_replaced(report) and result is some(:load(_, _))))
           }
       }
     }

@@ -194,6 +194,26 @@ pub fn Store.add(self, name: Str, outline: Outline, file: [u8]) -> JobId {
 // The shop is saved before the copies, so that no stop leaves a job needing a design that has been
 // overwritten. It can leave one with its old copy, which the next reload finds and replaces.
 pub fn Store.reload(self, name: Str, outline: Outline, file: [u8]) -> List<JobId> {
+  // A copy is only replaced once the saved job has this design, so a job that keeps its old design
+  // keeps its copy.
+  claim before io.save(path, bytes, durable) {
+    path == @jobs_path()
+      or (last Saved.has_design(id, digest) returned true
+        and digest == outline.digest
+        and path == @copy_path(id)
+        and bytes == file
+        and durable)
+  }
+
+  // Each job that's returned has its new copy on the disk.
+  claim if succeeds {
+    every id in result {
+      any io.save(path, bytes, durable) returned _ {
+        path == @copy_path(id) and bytes == file and durable
+      }
+    }
+  }
+
   earlier = @change((edit shop) => {
     orders = shop.unfinished(name)
     shop.reload(name, outline)
