@@ -15,7 +15,8 @@ Type `add rose`, and follow the prompts.
 | Command | What it does |
 |-|-|
 | `add FILE` | Queues a design from the designs folder. The next free machine takes the oldest job |
-| `thread MACHINE COLOR` | Confirms the thread that a machine is waiting for. At stitch 0, hoop the garment first |
+| `reload FILE` | Gives a corrected design to the jobs that were added under that name and haven't begun. They keep their numbers, machines and places in the queue |
+| `thread MACHINE COLOR` | Confirms the thread that a machine is waiting for. For a new job, hoop the garment first |
 | `pause JOB` | Holds a job. Its machine finishes the batch that it has, which still counts |
 | `wind JOB STITCH` | Moves a job's checkpoint and its machine's hoop, and then asks for the thread. The job has to be held, waiting for a thread or already being wound |
 | `retry JOB` | Checks a held job again. If the machine now agrees, it asks for the thread and carries on |
@@ -27,6 +28,8 @@ Type `add rose`, and follow the prompts.
 
 To save a garment after a broken thread or an empty bobbin, type `pause 1`, and then `wind 1 1100` to sew again from stitch 1100. A machine that has lost power is put back the same way. STITCH can be anything from 0 to the furthest checkpoint that the job has reached, short of the design's end, so going too far back can be undone. Any hold drops a wind that isn't complete, and leaves the checkpoint where it was.
 
+To correct a design, edit its file and type `reload rose`. **A job that has begun sewing keeps its old design,** and the spooler says so, since its checkpoint means nothing in another. Finish it, or cancel it and add it again. A job that's waiting on a machine is loaded again and asks for its thread again, and a held one stays held. If a kill or a failed save cuts a reload short, type it again. Until you do, a job may show the corrected design but be held for a damaged copy, and then needs a `retry` too.
+
 `--batch` sets the stitches in a batch (100), and `--timeout` how long a machine has to answer or to sew one (1m). A machine that fails is tried again after 1, 2, 4, 8, 16 and 32 seconds, and then every minute. At the eighth failure in a row, its job is held. Progress starts the count again, so a machine that's late with every batch still finishes.
 
 The exit code is 1 if the state can't be read or saved or the output is closed, 2 for a wrong option or list of machines, and 3 if a piped command was refused.
@@ -37,6 +40,7 @@ The state folder has jobs.json, and a copy of each job's design, named `job-N.co
 - Jobs that were added since are forgotten, their copies are removed, and their numbers are used again.
 - Each job goes back to its old checkpoint. If its machine has moved on, it's held, and can't be wound past the furthest checkpoint in the backup.
 - Later pauses, holds and winds are lost. A job may resume on a thread that was confirmed back then, and a wind that was under way moves the hoop again.
+- Jobs that were reloaded since go back to their old design, but their copies don't, so they can't be sewn until they're reloaded again.
 - Jobs that were queued are queued again, even if they have since begun. Those that have since finished or been canceled come back without their copies, so they can't be sewn. Cancel them.
 
 ## Design files
@@ -48,7 +52,7 @@ The spooler connects by TCP, with no authentication, so keep the machines on the
 | Request | The machine |
 |-|-|
 | `status` | Only answers. This opens each connection, and is sent every 10 s while there's nothing to sew |
-| `load JOB DIGEST` | Starts that job at stitch 0. DIGEST is the SHA-256 of the whole design file, with any byte-order mark |
+| `load JOB DIGEST` | Starts that job at stitch 0. After a reload, it's sent again with the new DIGEST. DIGEST is the SHA-256 of the whole design file, with any byte-order mark |
 | `sew JOB DIGEST FROM X,Y X,Y …` | Sews the stitches, if it's at stitch FROM of that job and design |
 | `wind JOB DIGEST STITCH X,Y` | Takes that job and design, moves its hoop to X,Y without sewing, and reports that it's at STITCH. X,Y is the next stitch to sew |
 
@@ -59,20 +63,26 @@ The answer is `NAME at JOB DIGEST SEWN`, or `NAME idle` if it has no design or h
 - A batch starts exactly where the job's own machine has just said that it is, with that job and that design's digest loaded.
 - The checkpoint only moves when the machine reports the end of the outstanding batch, or completes a wind.
 - No stitch is skipped: a job only passes its furthest checkpoint when its machine acknowledges a batch, and that furthest checkpoint is never lowered.
-- Once the design is loaded, a report of another machine, job, design or stitch holds the job, and so does a batch that's answered but not sewn, unless the job is being wound. A held job gets no design, stitches or wind until it's retried or wound.
+- Once the design is loaded, a report of another machine, job, design or stitch holds the job, and so does a batch that's answered but not sewn, unless the job is being wound, or the machine is at stitch 0 of a design that a reload replaced. A held job gets no design, stitches or wind until it's retried or wound.
 - A hold for silence, for a pause or for another machine's answer, remembers the outstanding batch, so that it still counts if it was sewn. The machine's own next report settles it, even during the hold: the batch counts if the machine is at its end, and is otherwise forgotten.
 - A machine that reconnects at its checkpoint, or at the end of its batch, isn't held for that.
 
 **Pausing and winding**
 - A job can be paused just when it has started, and is neither finished nor held. It can be wound just when it has started and is held, waiting for a thread or being wound, and then to any stitch of its design up to its furthest checkpoint. A refused command changes no job. Which reason is printed is only tested.
-- A wind is only asked for once the job's own machine has reported that it's idle or in that job and design, and any outstanding batch is settled.
-- Only the answer to that request, at the stitch last named and in the job's own design, completes a wind. Any other answer to it holds the job, as does another machine, job or design before it. A hold drops the wind.
+- A wind is only asked for once the job's own machine has reported that it's idle, in that job and design, or at stitch 0 of a design that a reload replaced, and any outstanding batch is settled.
+- Only the answer to that request, at the stitch last named and in the job's own design, completes a wind. Any other answer to it holds the job, as does any other machine, job or design before it. A hold drops the wind.
 - A pause or a wind clears the thread's confirmation, so no batch follows until there's a new one.
+
+**Reloading**
+- A reload never loses, renumbers or reorders a job, moves it to another machine or ends its hold, and never changes one that was added under another name.
+- A job of that name takes the design unless it has that digest already or has begun. One with a batch outstanding, or whose furthest checkpoint is past 0, is never changed.
+- A job on a machine that takes the design loses its thread's confirmation. It gets no batch until its machine has reported stitch 0 of the corrected design, and a thread has then been confirmed.
+- A reload only replaces a job's copy once the saved shop says that the job has that design, and has synced the copy of each job that it returns to be printed. What's printed, and that typing it again completes one that was cut short, are only tested.
 
 **Threads**
 - No batch has a stitch past a thread change that hasn't been confirmed.
 - The color that a job waits for is its next stitch's, even partway through a color, and no other is accepted. Printing it is only tested.
-- A confirmation lasts until the next change or a hold, and no longer.
+- A confirmation lasts until the next change, a hold or a reload that changes the job, and no longer.
 
 **Jobs**
 - A free machine takes the oldest job. A job that's neither held, finished nor waiting for a thread gets its next request when its machine reports.
@@ -95,9 +105,9 @@ The answer is `NAME at JOB DIGEST SEWN`, or `NAME idle` if it has no design or h
 The proofs say what may be sent and saved, and not that the connection ever gets round to it. Most are about calls that aren't canceled, and they trust Stet's libraries. A release also proves that the program's own code can only panic at a written `panic` or an overflowing count.
 
 ## What's tested
-The rest is only tested: that jobs do get sewn, what's printed, the 10 s poll, timeouts, retries and the count of failures, shutdown and restart, that a kill or a power cut never leaves a folder that's refused, that a pause or a cancel stops the batches as soon as it's typed, that changes from several machines take turns, and that a waiting, held or silent machine doesn't stop the others. The tests run the whole program against simulated machines that fail at any stitch that's skipped, repeated without a wind, wrongly threaded or from another design, through dropped connections, kills, power cuts and disk faults.
+The rest is only tested: that jobs do get sewn, what's printed, the 10 s poll, timeouts, retries and the count of failures, shutdown and restart, that a kill or a power cut never leaves a folder that's refused, that a pause or a cancel stops the batches as soon as it's typed, that changes from several machines take turns, and that a waiting, held or silent machine doesn't stop the others. The tests run the whole program against simulated machines that fail at any stitch that's skipped, repeated without a wind, wrongly threaded, or from another design than its job's or its garment's, through dropped connections, kills, power cuts and disk faults.
 
-Five scripts run the built program over real sockets. test/two_machines.py sews two designs of a million stitches, test/wind.py winds one of two million after its machine has lost power, test/shutdown.py shuts down while a large design is being parsed, test/large_add.py sews while one is being added, and test/paused_screen.py sews while nobody reads the output.
+Six scripts run the built program over real sockets. test/two_machines.py sews two designs of a million stitches, test/wind.py winds one of two million after its machine has lost power, test/reload.py kills a reload of twelve large jobs and types it again, test/shutdown.py shuts down while a large design is being parsed, test/large_add.py sews while one is being added, and test/paused_screen.py sews while nobody reads the output.
 
 ## What's checked as it runs
 At each start, the saved state is checked for missing parts and against the rules. It has no checksum, so that it can be mended by hand, and damage that passes those checks isn't noticed. A job's design, as it was read from its copy, is checked against the job's digest and thread changes before each batch or wind. Nothing can check that a machine's count is true, or that the operator put on the thread that they confirmed.
