@@ -59,35 +59,38 @@ The spooler connects by TCP, with no authentication, so keep the machines on the
 The answer is `NAME at JOB DIGEST SEWN`, or `NAME idle` if it has no design or has lost its place. SEWN has to be the true count, which a wind sets to its STITCH. A machine answers only once it has stopped sewing, and ignores both an unfinished line and any connection but its newest.
 
 ## What's proved
+A job's *checkpoint* is the stitch that it would carry on from. A batch is *outstanding* until its machine says what became of it. A job has *started* once its machine has acknowledged its design, even if nothing is sewn yet.
+
 **Where a machine sews** (src/job.stet and src/shop.stet)
 - A batch starts exactly where the job's own machine has just said that it is, with that job and that design's digest loaded.
 - The checkpoint only moves when the machine reports the end of the outstanding batch, or completes a wind.
 - No stitch is skipped: a job only passes its furthest checkpoint when its machine acknowledges a batch, and that furthest checkpoint is never lowered.
-- Once the design is loaded, a report of another machine, job, design or stitch holds the job, and so does a batch that's answered but not sewn, unless the job is being wound, or the machine is at stitch 0 of a design that a reload replaced. A held job gets no design, stitches or wind until it's retried or wound.
-- A hold for silence, for a pause or for another machine's answer, remembers the outstanding batch, so that it still counts if it was sewn. The machine's own next report settles it, even during the hold: the batch counts if the machine is at its end, and is otherwise forgotten.
+- A started job is held if a report names another machine, job, design or stitch, or if a batch is answered but not sewn. Winding and reloading make the exceptions given below.
+- A held job gets no design, stitches or wind until it's retried or wound.
+- If a job is held for silence, a pause or another machine's answer, its outstanding batch can still count. Its own machine's next report decides, even during the hold: the batch counts if the machine is at its end, and is otherwise forgotten.
 - A machine that reconnects at its checkpoint, or at the end of its batch, isn't held for that.
 
 **Pausing and winding**
-- A job can be paused just when it has started, and is neither finished nor held. It can be wound just when it has started and is held, waiting for a thread or being wound, and then to any stitch of its design up to its furthest checkpoint. A refused command changes no job. Which reason is printed is only tested.
-- A wind is only asked for once the job's own machine has reported that it's idle, in that job and design, or at stitch 0 of a design that a reload replaced, and any outstanding batch is settled.
-- Only the answer to that request, at the stitch last named and in the job's own design, completes a wind. Any other answer to it holds the job, as does any other machine, job or design before it. A hold drops the wind.
+- A job can be paused just when it has started, and is neither finished nor held. It can be wound just when it has started and is held, waiting for a thread or being wound, and then to any stitch of its design up to its furthest checkpoint. A refused command changes no job.
+- A wind is only sent once the job's own machine has reported that it's idle or anywhere in that job and design, and no batch is outstanding. A report of another machine, job or design holds the job.
+- A wind is only complete when the machine answers that it's at the stitch last named, in the job's own design. Any other answer to that wind holds the job. A hold drops the wind.
 - A pause or a wind clears the thread's confirmation, so no batch follows until there's a new one.
 
 **Reloading**
 - A reload never loses, renumbers or reorders a job, moves it to another machine or ends its hold, and never changes one that was added under another name.
-- A job of that name takes the design unless it has that digest already or has begun. One with a batch outstanding, or whose furthest checkpoint is past 0, is never changed.
-- A job on a machine that takes the design loses its thread's confirmation. It gets no batch until its machine has reported stitch 0 of the corrected design, and a thread has then been confirmed.
-- A reload only replaces a job's copy once the saved shop says that the job has that design, and has synced the copy of each job that it returns to be printed. What's printed, and that typing it again completes one that was cut short, are only tested.
+- A job of that name takes the design unless it has it already or has begun. A job is proved to keep its old design once any batch has counted, and while one is outstanding. **But if its machine stopped or lost power in the first batch, it can be taken for unsewn.** It's then stuck, or gets the corrected design on top of the old stitches (see REVIEWS.md).
+- A job on a machine that takes the design loses its thread's confirmation. It gets no batch until its machine has reported stitch 0 of the corrected design, and a thread has then been confirmed. Until that report, a machine that's still at stitch 0 of the old design isn't held for it, and can be loaded or wound.
+- A reload only replaces a job's copy once jobs.json says that the job has the corrected design. Each job that it reports as corrected has its new copy safely on the disk. It's only tested that no job's copy is missed, and that typing it again completes a reload that was cut short.
 
 **Threads**
 - No batch has a stitch past a thread change that hasn't been confirmed.
-- The color that a job waits for is its next stitch's, even partway through a color, and no other is accepted. Printing it is only tested.
+- The color that a job waits for is its next stitch's, even partway through a color, and no other is accepted.
 - A confirmation lasts until the next change, a hold or a reload that changes the job, and no longer.
 
 **Jobs**
 - A free machine takes the oldest job. A job that's neither held, finished nor waiting for a thread gets its next request when its machine reports.
 - A job is on at most one machine, never moves to another, and only leaves when it's finished or canceled. Its number isn't used again.
-- A report, a hold, `thread`, `pause`, `wind`, `retry` and `cancel` each change only the job that they're about. Only those commands confirm a thread, name a stitch to wind to, end a hold or drop an unfinished job. Reading a command's words is only tested.
+- A report, a hold, `thread`, `pause`, `wind`, `retry` and `cancel` each change only the job that they're about. Only the operator's commands confirm a thread, name a stitch to wind to, end a hold or drop an unfinished job.
 
 **What's sent** (src/link.stet, src/protocol.stet and src/design.stet)
 - A machine is only sent `status`, or the request that the rules gave for its last report. That's sent at most once, and only after it has been saved. Reading a report's words is only tested.
@@ -97,15 +100,15 @@ The answer is `NAME at JOB DIGEST SEWN`, or `NAME idle` if it has no design or h
 - Before each request, and after any save or read of a design, there's a check for a shutdown. That the check notices one is only tested.
 
 **What's saved** (src/store.stet)
-- The shop in memory only changes after it has been saved and synced, and a new job's copy of its design is saved before the job is.
-- A job's copy is only removed once the job has left the saved shop, and no other file is removed with it.
-- A start has the shop that was read from jobs.json. It only begins with a new shop if that file is missing and the folder has no job's copy. Either way, it saves and syncs the shop before it goes on.
+- A change to the jobs only takes effect once it's safely on the disk, and a new job's copy of its design is saved before the job is.
+- A job's copy is only removed once the job has left jobs.json, and no other file is removed with it.
+- A start has the jobs that were read from jobs.json. It only begins afresh if that file is missing and the folder has no job's copy. Either way, it saves jobs.json before it goes on.
 - A start that's refused for a damaged or missing jobs.json saves nothing, and removes no copy.
 
-The proofs say what may be sent and saved, and not that the connection ever gets round to it. Most are about calls that aren't canceled, and they trust Stet's libraries. A release also proves that the program's own code can only panic at a written `panic` or an overflowing count.
+The proofs say what may be sent and saved, and not that the spooler ever gets round to it. So it's only tested that a typed command is read correctly, carried out and saved, and that the right prompt or answer is printed. Most proofs are about calls that aren't canceled, and they trust Stet's libraries. A release also proves that the program's own code can only panic at a written `panic` or an overflowing count.
 
 ## What's tested
-The rest is only tested: that jobs do get sewn, what's printed, the 10 s poll, timeouts, retries and the count of failures, shutdown and restart, that a kill or a power cut never leaves a folder that's refused, that a pause or a cancel stops the batches as soon as it's typed, that changes from several machines take turns, and that a waiting, held or silent machine doesn't stop the others. The tests run the whole program against simulated machines that fail at any stitch that's skipped, repeated without a wind, wrongly threaded, or from another design than its job's or its garment's, through dropped connections, kills, power cuts and disk faults.
+The rest is only tested: that jobs do get sewn, what's printed, the 10 s poll, timeouts, retries and the count of failures, shutdown and restart, that a kill or a power cut never leaves a folder that's refused, that a pause or a cancel stops the batches as soon as the commands before it are done, that changes from several machines take turns, and that a waiting, held or silent machine doesn't stop the others. The tests run the whole program against simulated machines that fail at any stitch that's skipped, repeated without a wind, wrongly threaded, or from another design than its job's or its garment's, through dropped connections, kills, power cuts and disk faults.
 
 Six scripts run the built program over real sockets. test/two_machines.py sews two designs of a million stitches, test/wind.py winds one of two million after its machine has lost power, test/reload.py kills a reload of twelve large jobs and types it again, test/shutdown.py shuts down while a large design is being parsed, test/large_add.py sews while one is being added, and test/paused_screen.py sews while nobody reads the output.
 
