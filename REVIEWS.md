@@ -39,3 +39,28 @@ All of it ran the built program against scripted machines on real sockets.
 - 1,000 jobs of 40 colors (7 s to add, 0.5 s to reload), a design with 100,000 thread changes, and a million stitches in one batch.
 
 Power cuts of the spooler's own computer and disk faults weren't tried.
+
+## 2027-01-06, second review, at 0c52e55
+No new bug was found. The code hasn't changed, so the bug above is still open.
+
+### For the owner to decide
+Each of these was seen. NOTES.md allows for the first three, and the rest need input or handling that nothing promises to accept.
+- **An ordinary `quit` can cost a batch.** `quit` came while stitches 100 to 200 were out. The machine finished them, and was then switched off. At the next start, `wind 1 200` was refused, and after `wind 1 100` it sewed 100 stitches twice. Should a shutdown wait for that answer, or README.md say to `pause` first?
+- **A mistyped `--state` loads over a half-sewn garment's design.** Job 2 was waiting at stitch 300 of 500. A start with `--state stat` made a new folder, and `add rose` loaded its job 1 on that machine. Back in the right folder, job 2 was held with "another job or design loaded", and `wind 2 300` ended the same way.
+- **A machine that hangs up on a quiet connection counts as silent.** This one answered every request that reached it, but closed the connection after 5 s without one. After 203 s at a thread change, its job was held with "the machine stopped answering". After a `retry`, it was held again at the next poll, unless the thread was confirmed first.
+- **One extra answer puts a connection out of step.** A machine sent one `status` answer twice, against the protocol. Each later answer was taken for the next request's, so batches that it had sewn were held with "the machine didn't sew its last batch". `retry` and `wind` didn't cure it, and 100 stitches were sewn twice. Should such a hold reconnect?
+- **A state folder that's replaced while in use loses its lock, and then a job.** The folder was moved aside and copied back under a running spooler. A second spooler opened it and printed `job 2 (lily) is queued`. The first one's next save dropped that job without a word.
+- **A comment that ends in a lone carriage return hides the next line.** `thread red\n0 0\n# leaf\rthread blue\n1 1\nend\n` was accepted, and both stitches were sewn in red.
+- **A comment that isn't UTF-8 refuses the design.** `# Rosé` in Windows-1252 gets "line 1: it isn't UTF-8 text". README.md says that comments are skipped, and doesn't say that a design has to be UTF-8.
+
+### What else was tried, with no bug found
+All of it ran the built program, with scripted machines on real sockets.
+- Disk faults: 119 runs that each had one write, sync, rename, removal or listing fail, in a session that reloads, adds and sews on two machines. After a restart and another `reload`, every job was sewn exactly once. With each sync slowed to 0.6 s and 12 machines sewing, SIGTERM took the whole 10 s, but nothing more was sent and every job resumed.
+- Four random runs of 90 s, without reloads, in which three machines stopped inside batches, lost power, refused winds and answered under another name. There were about 11,000 winds and 483 kills or shutdowns. 3,740 jobs finished, none was lost, and no stitch was skipped or wrongly threaded.
+- A pseudo-terminal while sewing: Ctrl-S and then `pause`, `quit` or SIGTERM; Ctrl-C; Ctrl-D; and a hangup with half a command typed. Suspending the spooler for longer than `--timeout`.
+- Piping the spooler into itself, closed input, closed or full output, and commands with a byte-order mark and CRLF.
+- A state folder reached through a link or removed while in use, jobs.json as a link (refused), and a kill while a copy was being saved.
+- Malformed and huge reports, extreme options, a host that never accepts, and two names at one address. About 1,800 odd characters in colors and file names, through a restart.
+- 200 machines, half of them silent (300 jobs in 7 s), a start with 50,000 queued jobs (2.5 s), and a reload of 5,000 (3 s).
+
+Real power cuts of the spooler's own computer and slow name lookups weren't tried.
