@@ -353,3 +353,74 @@ test "a reload mends a damaged copy of the same design, even for a job that has 
     expect read_file("state/job-1.copy") == rose
   })
 }
+
+const held_in_first_batch = `"stage":{"held":{"other_stitch":3}},"is_loaded":true,"sewn":0,"sent":0`
+
+test "a job that's held inside its first batch keeps its design after a retry and a restart" {
+  with_jobs([held_in_first_batch], 1, () => {
+    write_file("designs/rose", corrected)
+    expect output_of("retry 1\nreload rose\nstatus\n", 0) == """
+      left: job 1 (rose) is HELD at stitch 0 of 10: the machine is at stitch 3. {choices}
+      job 2 (rose) is queued, with 10 stitches
+      left: not in the list of machines, so job 1 has to wait
+      left: job 1 (rose) will be checked again at stitch 0 of 10
+      job 2 (rose) now has the corrected design, with 12 stitches
+      job 1 (rose) has begun, so it keeps its old design
+      left: job 1 (rose) will be checked again at stitch 0 of 10
+      job 2 (rose) is queued, with 12 stitches
+
+      """
+    expect output_of("cancel 2\nreload rose\npause 1\nreload rose\n", 3) == """
+      left: job 1 (rose) will be checked again at stitch 0 of 10
+      job 2 (rose) is queued, with 12 stitches
+      left: not in the list of machines, so job 1 has to wait
+      job 2 is canceled
+      can't reload rose: job 1 has begun
+      left: job 1 (rose) is HELD at stitch 0 of 10: the operator paused it. {choices}
+      can't reload rose: job 1 has begun
+
+      """
+  })
+}
+
+test "a job that's held inside its first batch keeps its design after a wind is dropped" {
+  with_jobs([held_in_first_batch], 0, () => {
+    write_file("designs/rose", corrected)
+    expect output_of("wind 1 3\nwind 1 0\npause 1\nreload rose\nstatus\n", 3) == """
+      left: job 1 (rose) is HELD at stitch 0 of 10: the machine is at stitch 3. {choices}
+      left: not in the list of machines, so job 1 has to wait
+      job 1 can't be wound past stitch 0
+      left: job 1 (rose) is being wound to stitch 0 of 10
+      left: job 1 (rose) is HELD at stitch 0 of 10: the operator paused it. {choices}
+      can't reload rose: job 1 has begun
+      left: job 1 (rose) is HELD at stitch 0 of 10: the operator paused it. {choices}
+
+      """
+  })
+}
+
+test "confirming a thread doesn't begin a job" {
+  with_jobs([at_start], 0, () => {
+    write_file("designs/rose", corrected)
+    expect output_of("thread left red\npause 1\nreload rose\n", 0) == """
+      left: job 1 (rose) is waiting at stitch 0 of 10. Hoop the garment, thread red, and type: thread left red
+      left: not in the list of machines, so job 1 has to wait
+      left: job 1 (rose) is sewing at stitch 0 of 10
+      left: job 1 (rose) is HELD at stitch 0 of 10: the operator paused it. {choices}
+      job 1 (rose) now has the corrected design, with 12 stitches
+
+      """
+  })
+}
+
+test "a job whose first batch is outstanding keeps its design" {
+  with_jobs([sewing.replace(`"sewn":2`, `"sewn":0`)], 0, () => {
+    write_file("designs/rose", corrected)
+    expect output_of("reload rose\nquit\nstatus\n", 3) == """
+      left: job 1 (rose) is sewing at stitch 0 of 10
+      left: not in the list of machines, so job 1 has to wait
+      can't reload rose: job 1 has begun
+
+      """
+  })
+}

@@ -156,3 +156,60 @@ test "a job that a kill left with its old copy is held, and is sewn after anothe
     sew_corrected(second, left, 1)
   })
 }
+
+// What follows when a machine stops inside a job's first batch.
+type Sequel = loses_power | is_wound | is_retried_in_silence | was_paused
+
+test "a job whose machine stopped inside its first batch is finished in its old design" {
+  in_workshop(() => {
+    var spooler = start_spooler()
+    enter(spooler, "add rose")
+    change_machine(left, machine => machine.mishap = :stops_after_one_stitch)
+    thread(spooler, left, "red")
+    sequel = each(Sequel.all)
+    if sequel is :was_paused { enter(spooler, "pause 1") }
+    expect scenarios.becomes_true(1s, () => sewn(1) == 1)
+    if sequel is :loses_power { change_machine(left, machine => machine.job = none) }
+    wait(5s)
+    if sequel is :is_wound { enter(spooler, "wind 1 0") }
+    if sequel is :is_retried_in_silence {
+      change_machine(left, machine => machine.ignores = "")
+      enter(spooler, "retry 1")
+    }
+
+    wait(5s)
+    if each(false, true) {
+      kill()
+      spooler = start_spooler()
+    }
+
+    reload(spooler)
+    expect last_line(spooler) == "can't reload rose: job 1 has begun"
+
+    change_machine(left, machine => machine.ignores = none)
+    wait(2m)
+    enter(spooler, "wind 1 0")
+    wait(5s)
+    expect last_line(spooler).ends_with("Hoop the garment, thread red, and type: thread left red")
+    for color in ["red", "green"] {
+      thread(spooler, left, color)
+      wait(6s)
+    }
+
+    expect sewn(1) == 7 and Floor.digest_on("1") == digest_of(rose)
+  })
+}
+
+test "a job whose machine says that it sewed none of its first batch takes the corrected design" {
+  in_workshop(() => {
+    spooler = start_spooler()
+    enter(spooler, "add rose")
+    change_machine(left, machine => machine.mishap = each(:refuses_batch, :hangs_up_before))
+    thread(spooler, left, "red")
+    enter(spooler, "pause 1")
+    wait(5s)
+    reload(spooler)
+    enter(spooler, "retry 1")
+    sew_corrected(spooler, left, 1)
+  })
+}
