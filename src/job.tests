@@ -371,3 +371,64 @@ test "a job that has the design already keeps its thread" {
   job.reload(new_job().order.outline)
   expect job.status() is :sewing
 }
+
+type FirstStitch = Int where 0 <= it <= 3
+
+// What can happen to a job around its first batch. The first five are reports.
+type Event =
+  | at(FirstStitch)
+  | idle
+  | other_design(FirstStitch)
+  | other_job(FirstStitch)
+  | other_machine(FirstStitch)
+  | drop
+  | silence
+  | restart
+  | thread
+  | pause
+  | retry
+  | wind
+
+fn Event.report(self) -> Report? {
+  match self {
+    :at(stitch) => at(stitch)
+    :idle => idle()
+    :other_design(stitch) => at(stitch, digest: "abd")
+    :other_job(stitch) => at(stitch, job: 8)
+    :other_machine(stitch) => at(stitch, machine: "right")
+    else => none
+  }
+}
+
+test "whatever has happened, a job takes another design just if it can't have been sewn" (
+  events: List<Event>,
+) {
+  var job = waiting_job(), asked = Request.status, is_batch_out = false, has_begun = false
+  opening: List<Event> = each([], [:thread, :at(0)])
+  for event in opening + events {
+    if event.report() is some(report) {
+      if report.machine == "left" {
+        if event is :at(1..=3) or (is_batch_out and event is not :at(0)) { has_begun = true }
+        is_batch_out = false
+      }
+
+      asked = job.hear(report, asked, 3) else :status
+      if asked is :sew(_) { is_batch_out = true }
+    }
+
+    if event is :drop | :silence | :restart { asked = :status }
+    match event {
+      :silence => job.hold(:unreachable)
+      :restart => job = json.decode<Job>(json.encode(job))
+      :thread => _ = job.confirm_thread("red")
+      :pause => _ = job.pause()
+      :retry => _ = job.release()
+      :wind => _ = job.wind(0)
+      else => {}
+    }
+
+    var reloaded = copy job
+    reloaded.reload(corrected())
+    expect (reloaded == job) == (has_begun or is_batch_out or job.status() is :winding(_))
+  }
+}
