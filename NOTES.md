@@ -1,7 +1,7 @@
 # Notes
 
 ## Open questions
-- **Is it right that a job that has begun keeps its old design at a `reload`?** The ticket gives the corrected design to every unfinished job. But a begun job's checkpoint was acknowledged in the old design. Carrying on from it in another would break SPEC.md and rule 1, and starting again from 0 would break rules 1 and 12. So that job is left as it is, and the others are reloaded. To sew it in the corrected design, cancel it and add it again.
+- **Should a job at stitch 0 in an earlier spooler's state folder count as begun, if the folder can't say?** Those spoolers kept no record of a first batch that was cut short, unless the job is still held at another stitch. Any other such job looks like one that was never sewn, so it takes a `reload` unless its machine reports it past stitch 0 first.
 
 ## What must always hold
 1. A machine only sews on from a checkpoint that it acknowledged, so no stitch is skipped, and none is sewn twice unless the operator winds the job back.
@@ -21,10 +21,12 @@
 15. A reload never loses, renumbers or reorders a job, and never changes one that was added under another name.
 16. A reload that has been printed survives a shutdown or a kill. If a kill cuts one short, typing it again completes it.
 17. A checkpoint past stitch 0 is never carried over to another design.
+18. A job whose machine may have sewn any of it never takes another design, even after a kill.
 
 ## Other rules
 - A job sews its design file as it was when it was added or last reloaded. An edit alone doesn't reach it.
-- For a `reload`, a job has begun if its furthest checkpoint is past 0 or a batch is outstanding. So has one whose machine may have stopped inside its first batch: a started job that's being wound, or is held because its machine is at another stitch.
+- A job has begun, for good, once its machine has reported it past stitch 0, or has followed an outstanding batch with any report but stitch 0 of its design. The first counts even before the job has started, or in a design that a reload has just taken from it. A batch is outstanding once it's saved, even if a pause or a shutdown then keeps it from going out.
+- A `reload` also treats a job as begun for as long as it has a batch outstanding or is being wound.
 - After the lines of the jobs that take a corrected design, each one that can't gets `job 1 (rose) has begun, so it keeps its old design`, which isn't a refusal. If none takes it, the reload is refused with `can't reload rose: job 1 has begun`, which names the first.
 - A job on a machine that takes a corrected design is loaded again, and its thread has to be confirmed again. A held one stays held. If it had started, the design is only loaded or wound over stitch 0 of one that the job had before, and an idle machine still has to be wound.
 - A job whose copy is damaged or missing doesn't have the file's exact contents. If the file is its design, a `reload` mends the copy and prints the job's line, even if it has begun.
@@ -48,7 +50,7 @@
 - A shutdown doesn't wait for a batch that's being sewn. The next start asks the machine how far it got.
 - If a save fails, the spooler stops, and doesn't sew what it can't record. It refuses to start on a state file that can't be read or breaks the rules, or on a state folder that another spooler is using.
 - jobs.json has no checksum, so that it can be mended by hand.
-- jobs.json is damaged if any part of it is missing or null, except a job's `confirmed_at`, which is only written while a thread is confirmed, its `wound_from`, which is its furthest checkpoint, and is only written while the job is behind that, and its `replaced`, which is only written from a reload until its machine has the corrected design.
+- jobs.json is damaged if any part of it is missing or null, except a job's `confirmed_at`, which is only written while a thread is confirmed, its `wound_from`, which is its furthest checkpoint, and is only written while the job is behind that, its `is_begun`, which is only written while a job that has begun has a furthest checkpoint of 0, and its `replaced`, which is only written from a reload until its machine has the corrected design.
 - If jobs.json is missing, a folder that has a job's copy is refused, even if that job had ended. Only `job-N.copy` counts, with N written as the spooler writes it, so `job-02.copy` doesn't. In any other folder, the start saves an empty jobs.json.
 - A refused start exits with 1, prints nothing on standard output, and changes no file.
 - Finished and canceled jobs aren't kept, and their numbers aren't used again. So `pause` and `wind` only say that a job is finished until its machine next reports.

@@ -28,7 +28,7 @@ Type `add rose`, and follow the prompts.
 
 To save a garment after a broken thread or an empty bobbin, type `pause 1`, and then `wind 1 1100` to sew again from stitch 1100. A machine that has lost power is put back the same way. STITCH can be anything from 0 to the furthest checkpoint that the job has reached, short of the design's end, so going too far back can be undone. Any hold drops a wind that isn't complete, and leaves the checkpoint where it was.
 
-To correct a design, edit its file and type `reload rose`. **A job that has begun sewing keeps its old design,** and the spooler says so, since its checkpoint means nothing in another. Finish it, or cancel it and add it again. A job that's waiting on a machine is loaded again and asks for its thread again, and a held one stays held. If a kill or a failed save cuts a reload short, type it again. Until you do, a job may show the corrected design but be held for a damaged copy, and then needs a `retry` too.
+To correct a design, edit its file and type `reload rose`. **A job that has begun sewing keeps its old design,** and the spooler says so, since its checkpoint means nothing in another. Finish it, or cancel it and add it again. That includes a job whose machine stopped or lost power inside its first batch, even after a wind to stitch 0. A job that's waiting on a machine is loaded again and asks for its thread again, and a held one stays held. If a kill or a failed save cuts a reload short, type it again. Until you do, a job may show the corrected design but be held for a damaged copy, and then needs a `retry` too.
 
 `--batch` sets the stitches in a batch (100), and `--timeout` how long a machine has to answer or to sew one (1m). A machine that fails is tried again after 1, 2, 4, 8, 16 and 32 seconds, and then every minute. At the eighth failure in a row, its job is held. Progress starts the count again, so a machine that's late with every batch still finishes.
 
@@ -78,7 +78,8 @@ A job's *checkpoint* is the stitch that it would carry on from. A batch is *outs
 
 **Reloading**
 - A reload never loses, renumbers or reorders a job, moves it to another machine or ends its hold, and never changes one that was added under another name.
-- A job of that name takes the design unless it has it already or has begun. A job is proved to keep its old design once any batch has counted, and while one is outstanding. **But if its machine stopped or lost power in the first batch, it can be taken for unsewn.** It's then stuck, or gets the corrected design on top of the old stitches (see REVIEWS.md).
+- A job of that name takes the design unless it has it already, has begun, has a batch outstanding or is being wound.
+- A report makes a job *begun* just when it's from the job's own machine, and puts the job past stitch 0, or follows a batch with anything but stitch 0 of its design. A job that has begun stays so, and never takes another design.
 - A job on a machine that takes the design loses its thread's confirmation. It gets no batch until its machine has reported stitch 0 of the corrected design, and a thread has then been confirmed. Until that report, a machine that's still at stitch 0 of the old design isn't held for it, and can be loaded or wound.
 - A reload only replaces a job's copy once jobs.json says that the job has the corrected design. Each job that it reports as corrected has its new copy safely on the disk. It's only tested that no job's copy is missed, and that typing it again completes a reload that was cut short.
 

@@ -61,6 +61,8 @@ pub type Job {
   // The digests of the designs that reloads have replaced, any of which the machine may still have.
   // They're only saved until it acknowledges the corrected one.
   pub readonly replaced: List<Word>?,
+  // True if the job has begun, though no batch has counted. It's only saved while that's so.
+  pub readonly is_begun: Bool?,
 }
   claim @sewn <= @sent <= @order.outline.size
   claim if @wound_from is some(furthest) { @sewn < furthest <= @order.outline.size }
@@ -81,6 +83,10 @@ pub type Job {
   claim if @replaced is not none { @sent == 0 and @wound_from is none and @confirmed_at is none }
   claim every method { @machine == old @machine }
   claim every method except [reload] { @order == old @order }
+  // A job that has begun has begun for good, and never takes another design.
+  claim every method {
+    if old @has_begun() { @has_begun() and @order == old @order }
+  }
   claim every method except [hear] { @is_loaded == old @is_loaded }
   claim every method except [reload, hear, wind_machine] { @replaced == old @replaced }
   // Only a machine's report moves the checkpoint. The other three are private parts of `hear`.
@@ -118,11 +124,22 @@ pub fn Job.new(order: Order, machine: Word) -> Job {
     confirmed_at: none,
     wound_from: none,
     replaced: none,
+    is_begun: none,
   }
 }
 
 // The furthest checkpoint that the job has ever reached.
 pub fn Job.furthest(self) -> Size { @wound_from else @sewn }
+
+// Whether the garment has to be taken to have stitches of the job. In an earlier spooler's state, a
+// hold at another stitch may be the only sign of that.
+pub fn Job.has_begun(self) -> Bool {
+  @furthest() > 0 or @is_begun == true or @stage is :held(:other_stitch(_))
+}
+
+fn Job.mark_begun(edit self) {
+  if @furthest() == 0 { @is_begun = true }
+}
 
 // Whether the design has this stitch in this color: some change to it comes at or before the
 // stitch, and no other comes between them.
@@ -206,6 +223,20 @@ fn Job.has_replaced_design(self, report: Report) -> Bool {
   digests = @replaced else return false
   is_replaced = at.digest != @order.outline.digest and digests.has(at.digest)
   report.machine == @machine and at.job == @order.id and at.sewn == 0 and is_replaced
+}
+
+// Whether the job's own machine says that it has sewn some of the job, or leaves it open whether it
+// sewed any of the outstanding batch.
+fn Job.may_be_sewn_by(self, report: Report) -> Bool {
+  if report.machine != @machine { return false }
+  if @sewn < @sent {
+    return report.checkpoint != Checkpoint { ..@checkpoint(), sewn: 0 }
+  }
+
+  at = report.checkpoint else return false
+  is_its_design =
+    at.digest == @order.outline.digest or (@replaced is some(digests) and digests.has(at.digest))
+  at.job == @order.id and is_its_design and at.sewn > 0
 }
 
 // Until it has been asked to load this job, a machine is free to hold nothing, or an earlier one.
@@ -384,6 +415,22 @@ pub fn Job.hear(edit self, report: Report, asked: Request, batch_size: BatchSize
   // A job only waits if it needs the operator or is finished.
   claim if result is none { @status() is :needs_thread(_) | :held(_) | :finished }
 
+  // A job begins just when its machine reports it past stitch 0, in any design that it may have, or
+  // follows a batch with anything but stitch 0 of its design.
+  spec is_at_start = old @is_reported_at(report, 0)
+  spec is_past_start = report.checkpoint is some(at)
+    and at.job == (old @order).id
+    and at.sewn > 0
+    and (at.digest == (old @order).outline.digest or (old @replaced else []).has(at.digest))
+  claim @has_begun()
+    == (old @has_begun()
+      or (report.machine == @machine and (is_past_start or (old @sent > 0 and not is_at_start))))
+
+  // Stitches that were sent are never forgotten, unless their machine says that it sewed none.
+  claim if old @sent > 0 and not is_at_start { @has_begun() or @sent > 0 }
+
+  if @may_be_sewn_by(report) { @mark_begun() }
+
   // The hold stays, but a machine that has come back says what became of the outstanding batch.
   if @stage is :held(_) {
     @settle(report, asked)
@@ -521,16 +568,19 @@ pub fn Job.wind(edit self, stitch: Size) -> Obstacle? {
   claim (result is none) == (old self).can_be_wound_to(stitch)
   claim self
     == if result is none {
-      Job { ..old self, stage: :winding(stitch), confirmed_at: none }
+      Job { ..old self, stage: :winding(stitch), confirmed_at: none, is_begun: @is_begun }
     } else {
       old self
     }
+
+  claim @has_begun() == old @has_begun()
 
   if @status() is :finished { return :finished }
   if not @is_loaded { return :not_started }
   if @status() is :loading | :sewing | :rechecking { return :not_paused }
   highest = min(@furthest(), @order.outline.size - 1)
   if stitch > highest { return :past(highest) }
+  if @has_begun() { @mark_begun() }
   (@stage, @confirmed_at) = (:winding(stitch), none)
   none
 }
@@ -538,24 +588,20 @@ pub fn Job.wind(edit self, stitch: Size) -> Obstacle? {
 // Has the machine's next report checked again. Returns false if the job isn't held.
 pub fn Job.release(edit self) -> Bool {
   claim result == (old @stage is :held(_))
-  claim self == if result { Job { ..old self, stage: :rechecking } } else { old self }
+  claim self
+    == if result { Job { ..old self, stage: :rechecking, is_begun: @is_begun } } else { old self }
+  claim @has_begun() == old @has_begun()
 
   if @stage is not :held(_) { return false }
+  if @has_begun() { @mark_begun() }
   @stage = :rechecking
   true
-}
-
-// Whether the garment may have stitches of the job's design. A machine that stops inside its first
-// batch leaves the checkpoint at 0, and its job is then held at another stitch, and wound.
-fn Job.has_begun(self) -> Bool {
-  @furthest() > 0 or @sent > 0 or (@is_loaded and @stage is :held(:other_stitch(_)) | :winding(_))
 }
 
 // Whether `now` is this job after a reload. If it takes the design, it has no thread, and has to be
 // loaded again, but it keeps its number, its machine and any hold.
 pub spec fn Job.is_reloaded_as(self, now: Job, outline: Outline) -> Bool {
-  may_be_in_first_batch = @is_loaded and @stage is :held(:other_stitch(_)) | :winding(_)
-  is_unsewn = @sent == 0 and @wound_from is none and not may_be_in_first_batch
+  is_unsewn = not @has_begun() and @sent == 0 and @stage is not :winding(_)
   if is_unsewn and @order.outline.digest != outline.digest {
     now.order == Order { ..@order, outline }
       and (now.machine, now.stage, now.is_loaded) == (@machine, @stage, @is_loaded)
@@ -565,8 +611,8 @@ pub spec fn Job.is_reloaded_as(self, now: Job, outline: Outline) -> Bool {
   }
 }
 
-// Takes the corrected design, unless the job has it already, or has begun. A checkpoint means
-// nothing in another design.
+// Takes the corrected design, unless the job has it already, has begun, or has a batch or a wind
+// under way. A checkpoint means nothing in another design.
 pub fn Job.reload(edit self, outline: Outline) {
   claim (old self).is_reloaded_as(self, outline)
 
@@ -576,7 +622,8 @@ pub fn Job.reload(edit self, outline: Outline) {
       and digests == (old @replaced else []) + [(old @order).outline.digest]
   }
 
-  if @order.outline.digest == outline.digest or @has_begun() { return }
+  if @order.outline.digest == outline.digest { return }
+  if @has_begun() or @sent > 0 or @stage is :winding(_) { return }
   var replaced = @replaced else List<Word>()
   replaced.push(@order.outline.digest)
   @replaced = replaced

@@ -43,6 +43,16 @@ pub type Shop {
         )
     }
   }
+  // No garment gets two designs: a job that has begun keeps its order for as long as it's here.
+  claim every method {
+    every was in old @jobs {
+      every job in @jobs {
+        if job.order.id == was.order.id and was.has_begun() {
+          job.has_begun() and job.order == was.order
+        }
+      }
+    }
+  }
   // Only a machine's report moves a checkpoint.
   claim every method except [hear, reload] {
     every job in @jobs {

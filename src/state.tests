@@ -28,6 +28,7 @@ const sewing = `"stage":"active","is_loaded":true,"sewn":0,"sent":2,"confirmed_a
 
 const winding = `"stage":{"winding":0},"is_loaded":true,"sewn":1,"sent":1,"wound_from":2`
 const reloaded = `"stage":"active","is_loaded":true,"sewn":0,"sent":0,"replaced":["abc"]`
+const begun = `"stage":"active","is_loaded":true,"sewn":0,"sent":0,"is_begun":true`
 
 fn held(reason: Str) -> Text {
   "\"stage\":\{\"held\":{reason}},\"is_loaded\":true,\"sewn\":1,\"sent\":1"
@@ -94,6 +95,7 @@ test "every kind of jobs.json that has been saved so far opens, and nothing in i
       held(`{"wind_refused":0}`),
       winding,
       reloaded,
+      begun,
     ]
     for saved in states.map(state => two_jobs(state)) + [`{"next_id":3,"queue":[],"jobs":[]}`] {
       write_file("state/jobs.json", saved)
@@ -120,7 +122,7 @@ fn parts_of(tree: json.Tree, path: List<Text> = []) -> List<List<Text>> {
 test "jobs.json is refused if any part that's always written is left out or null" {
   with_two_copies(() => {
     // A start saves the file again, so the parts are those that this spooler writes.
-    state = each(sewing, winding, reloaded, held(`{"other_stitch":2}`))
+    state = each(sewing, winding, reloaded, begun, held(`{"other_stitch":2}`))
     write_file("state/jobs.json", two_jobs(state))
     _ = run_command(spooler)
     whole = json.parse(read_file("state/jobs.json") else panic("it was just saved")).tree()
@@ -131,9 +133,9 @@ test "jobs.json is refused if any part that's always written is left out or null
       expect if is_null { damaged.put_at(part, :null) } else { damaged.remove_at(part) is not none }
       write_file("state/jobs.json", damaged.json())
 
-      // These are only written once the thread has been confirmed, or the job has been reloaded or
-      // wound back.
-      if part.last() == "confirmed_at" or part.last() == "replaced" {
+      // These are only written once the thread has been confirmed, or the job has been reloaded,
+      // stopped in its first batch or wound back.
+      if part.last() is some("confirmed_at" | "replaced" | "is_begun") {
         expect run_command(spooler).stdout.contains("type: thread left red")
       } else if part.last() == "wound_from" {
         expect run_command(spooler, input: "wind 1 2\n").stdout.contains("past stitch 1")
