@@ -1,9 +1,9 @@
 // Quits while the machines in workshop.tests are sewing.
 import unix
-import server/scenarios { HostProcess, read_file, wait }
+import server/scenarios { HostProcess, read_file, set_disk_fault, wait }
 import ./workshop {
-  Floor, Mishap, Workshop, change_machine, enter, in_workshop, last_line, left, sewn, start_spooler,
-  thread,
+  Floor, Mishap, Workshop, change_machine, enter, in_workshop, last_line, left, right, sewn,
+  start_spooler, thread,
 }
 
 with scenarios, Floor = Workshop.new()
@@ -112,5 +112,44 @@ test "a quit doesn't wait for the answer to a load or a wind" {
     enter(spooler, "add rose")
     if Floor.machine(left).job is not none { enter(spooler, "wind 1 0") }
     expect quit_within(spooler, 1s) == ""
+  })
+}
+
+type Tenths = Int where 0 <= it <= 80
+type DiskTenths = Int where 0 <= it <= 5
+
+test "whenever the operator quits, nothing more is sent, and all that was sewn is saved" (
+  delay: Tenths,
+  disk_delay: DiskTenths,
+  is_typed: Bool,
+) {
+  in_workshop(() => {
+    // The right machine's batch outlasts the left one's next poll.
+    change_machine(right, machine => machine.stitch_time = 7s)
+    spooler = start_spooler(workshop.two_machines)
+    enter(spooler, "add rose\nadd rose")
+    if disk_delay > 0 { set_disk_fault(:slow(100ms * disk_delay)) }
+    for index in [left, right] { thread(spooler, index, "red") }
+    wait(100ms * delay)
+
+    // A request that's already on its way takes a moment to arrive.
+    quit(spooler, is_typed)
+    wait(20ms)
+    at_quit = [left, right].map(index => Floor.machine(index))
+    expect spooler.wait_for_exit(1m) == 0
+    set_disk_fault(:ok)
+    wait(1m)
+
+    saved = start_spooler("--designs designs --state state").stdout()
+    for index, was in at_quit {
+      now = Floor.machine(index)
+      expect now.requests == was.requests and now.connections == was.connections
+      expect saved.lines().any(
+        line => line.starts_with("{now.name}: job") and line.contains("at stitch {now.sewn} of")
+      )
+      if was.is_busy {
+        expect spooler.stdout().count(waiting.replace("left", now.name)) == 1
+      }
+    }
   })
 }
