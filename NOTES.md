@@ -22,6 +22,7 @@
 16. A reload that has been printed survives a shutdown or a kill. If a kill cuts one short, typing it again completes it.
 17. A checkpoint past stitch 0 is never carried over to another design.
 18. A job whose machine may have sewn any of it never takes another design, even after a kill.
+19. After `quit`, nothing more is sent, and a batch that's answered in time is saved.
 
 ## Other rules
 - A job sews its design file as it was when it was added or last reloaded. An edit alone doesn't reach it.
@@ -47,7 +48,7 @@
 - A job is also held if the spooler's copy of its design is damaged, can't be read or has other thread changes than the saved job.
 - A machine has 10 s to accept a connection, whatever `--timeout` says.
 - A run of failures ends at any report that moves the job's checkpoint forward, or at a connection's second answer. A job that's already held still needs its `retry`. Failures after the eighth aren't printed, and the count starts again at a restart.
-- A shutdown doesn't wait for a batch that's being sewn. The next start asks the machine how far it got.
+- `quit` waits for a batch even if its job has since been paused or canceled. It doesn't wait for the answer to a `status`, `load` or `wind`, or finish sending a line that's only partly sent. If the wait ends in a failure, nothing more is printed, and the exit code is as usual.
 - If a save fails, the spooler stops, and doesn't sew what it can't record. It refuses to start on a state file that can't be read or breaks the rules, or on a state folder that another spooler is using.
 - jobs.json has no checksum, so that it can be mended by hand.
 - jobs.json is damaged if any part of it is missing or null, except a job's `confirmed_at`, which is only written while a thread is confirmed, its `wound_from`, which is its furthest checkpoint, and is only written while the job is behind that, its `is_begun`, which is only written while a job that has begun has a furthest checkpoint of 0, and its `replaced`, which is only written from a reload until its machine has the corrected design.

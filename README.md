@@ -22,13 +22,15 @@ Type `add rose`, and follow the prompts.
 | `retry JOB` | Checks a held job again. If the machine now agrees, it asks for the thread and carries on |
 | `cancel JOB` | Drops a job. Its machine finishes the batch that it has, and gets no more |
 | `status`, `help` | Lists the jobs, or the commands |
-| `quit` | Shuts down, as do the end of the input, Ctrl-C, SIGTERM and SIGHUP |
+| `quit` | Sends nothing more, waits for the batches that are out, and shuts down. So does the end of the input |
 
 **Warning: type each `thread` only once.** It doesn't name the job. If you repeat it after the job has ended, and the machine's next job begins in that color, it starts that job on the garment that's still in the hoop.
 
 To save a garment after a broken thread or an empty bobbin, type `pause 1`, and then `wind 1 1100` to sew again from stitch 1100. A machine that has lost power is put back the same way. STITCH can be anything from 0 to the furthest checkpoint that the job has reached, short of the design's end, so going too far back can be undone. Any hold drops a wind that isn't complete, and leaves the checkpoint where it was.
 
 To correct a design, edit its file and type `reload rose`. **A job that has begun sewing keeps its old design,** and the spooler says so, since its checkpoint means nothing in another. Finish it, or cancel it and add it again. That includes a job whose machine stopped or lost power inside its first batch, even after a wind to stitch 0. A job that's waiting on a machine is loaded again and asks for its thread again, and a held one stays held. If a kill or a failed save cuts a reload short, type it again. Until you do, a job may show the corrected design but be held for a damaged copy, and then needs a `retry` too.
+
+A `quit` waits for each batch until it's answered, its connection fails or it times out. The next start asks about any that wasn't answered. **Ctrl-C, SIGTERM and SIGHUP don't wait, even after a `quit`, and that can cost a batch.** If the machine finishes it and is then switched off, nothing shows that it was sewn, so the job can only go on by being wound back to sew it again.
 
 `--batch` sets the stitches in a batch (100), and `--timeout` how long a machine has to answer or to sew one (1m). A machine that fails is tried again after 1, 2, 4, 8, 16 and 32 seconds, and then every minute. At the eighth failure in a row, its job is held. Progress starts the count again, so a machine that's late with every batch still finishes.
 
@@ -89,7 +91,7 @@ A job's *checkpoint* is the stitch that it would carry on from. A batch is *outs
 - A confirmation lasts until the next change, a hold or a reload that changes the job, and no longer.
 
 **Jobs**
-- A free machine takes the oldest job. A job that's neither held, finished nor waiting for a thread gets its next request when its machine reports.
+- A free machine takes the oldest job. A job that's neither held, finished nor waiting for a thread gets its next request when its machine reports. But a report that's dealt with after a `quit` starts no batch.
 - A job is on at most one machine, never moves to another, and only leaves when it's finished or canceled. Its number isn't used again.
 - A report, a hold, `thread`, `pause`, `wind`, `retry` and `cancel` each change only the job that they're about. Only the operator's commands confirm a thread, name a stitch to wind to, end a hold or drop an unfinished job.
 

@@ -9,6 +9,7 @@ import ./design { Design, Stitch, Word }
 import ./job { BatchSize, Status }
 import ./protocol { Checkpoint, Report, Request }
 import ./screen { say }
+import ./shift { Shift }
 import ./shop { Shop }
 import ./store { Saved, Store }
 
@@ -37,15 +38,17 @@ type Link {
   failures: Int = 0,
 }
 
-// Feeds the machine until the task is canceled, and fails only if progress can't be saved.
+// Feeds the machine until the spooler shuts down, and fails only if progress can't be saved.
 pub fn run(store: Store, machine: Machine, pace: Pace) {
   var link = Link { store, machine, pace }
-  while not tasks.is_canceled() {
-    link.connect_and_feed() catch Dropped { reason } {
-      if tasks.is_canceled() { return }
-      link.back_off(reason)
+  shift.until_over(machine.name, () => {
+    while not is_shutting_down() {
+      link.connect_and_feed() catch Dropped { reason } {
+        if is_shutting_down() { return }
+        link.back_off(reason)
+      }
     }
-  }
+  })
 }
 
 fn Link.back_off(edit self, reason: Str) {
@@ -82,7 +85,7 @@ fn Link.back_off(edit self, reason: Str) {
 }
 
 // This yields, since a signal or a `quit` isn't noticed until other tasks have run.
-fn is_shutting_down() -> Bool { not tasks.yield_now() }
+fn is_shutting_down() -> Bool { not tasks.yield_now() or Shift.is_over() }
 
 // A report that changed nothing needs no save.
 spec fn is_last_report_saved() -> Bool {
@@ -99,12 +102,13 @@ fn Link.connect_and_feed(edit self) {
   // The shop is told just what this machine was asked and what it answered, and only once.
   claim before Shop.hear(_, machine, report, asked, batch_size) {
     machine == (old @machine).name
-      and batch_size == (old @pace).batch_size
-      and last ask returned answer
+      and last Shift.is_over returned is_over
+      and (if is_over { batch_size is none } else { batch_size == (old @pace).batch_size })
+      and last Link.ask returned answer
       and answer == report
       and last Link.line_for(_, request) returned some(_)
       and request == asked
-      and after Shop.hear returned _ { ask returned _ }
+      and after Shop.hear returned _ { Link.ask returned _ }
   }
 
   // Anything but `status` is what the shop last returned, and is only sent once.
@@ -112,21 +116,21 @@ fn Link.connect_and_feed(edit self) {
     request is :status
       or (last Shop.hear returned some(next)
         and next == request
-        and after ask returned _ { Shop.hear returned _ })
+        and after Link.ask returned _ { Shop.hear returned _ })
   }
 
   // By then, the shop that returned it is on the disk.
   claim before Link.line_for(_, request) { request is :status or is_last_report_saved() }
 
   // What goes out is that request's line.
-  claim before ask(_, _, line, _) {
+  claim before Link.ask(_, _, _, _, line) {
     last Link.line_for returned some(made)
       and made == line
-      and after ask returned _ { Link.line_for returned _ }
+      and after Link.ask returned _ { Link.line_for returned _ }
   }
 
   // Nothing is sent without checking for a shutdown after the last save and the last read.
-  claim before ask(_, _, _, _) {
+  claim before Link.ask(_, _, _, _, _) {
     last is_shutting_down returned false
       and after Shop.hear returned _ { is_shutting_down returned false }
       and after Store.read_copy returned _ { is_shutting_down returned false }
@@ -144,7 +148,7 @@ fn Link.connect_and_feed(edit self) {
       continue
     }
 
-    report = ask(connection, edit lines, line, @pace.timeout)
+    report = @ask(connection, edit lines, request, line)
     is_expected_machine = report.machine == @machine.name
     if is_first_answer and is_expected_machine and @failures > 0 {
       say("{@machine.name}: answering again")
@@ -152,7 +156,10 @@ fn Link.connect_and_feed(edit self) {
 
     (next, has_moved) = @store.change((edit shop) => {
       sewn = shop.sewn_on(@machine.name)
-      answer = shop.hear(@machine.name, report, request, @pace.batch_size)
+
+      // A batch that will never be sent mustn't be saved as outstanding.
+      batch_size: BatchSize? = if Shift.is_over() { none } else { @pace.batch_size }
+      answer = shop.hear(@machine.name, report, request, batch_size)
       (answer, shop.sewn_on(@machine.name) > sewn)
     })
 
@@ -166,7 +173,7 @@ fn Link.connect_and_feed(edit self) {
     is_first_answer = false
 
     // After a wait, the machine is asked where it is before it's sent anything.
-    if next is none {
+    if next is none and not Shift.is_over() {
       _ = store.changed.wait_until(poll_interval, () => Saved.has_work_for(@machine.name))
     }
 
@@ -174,19 +181,22 @@ fn Link.connect_and_feed(edit self) {
   }
 }
 
-fn ask(
+fn Link.ask(
+  self,
   connection: net.Conn,
   edit lines: streams.LineReader,
+  request: Request,
   line: Str,
-  timeout: Duration,
 ) -> Report {
   claim before net.Conn.add(_, bytes) { bytes == line.bytes and net.Conn.add never called }
   claim if succeeds {
     net.Conn.add returned _ and last protocol.parse_report returned some(result)
   }
 
+  timeout = @pace.timeout
   has_answer = tasks.limit_waits(timeout, () => {
     connection.add(line)
+    _batch = if request is :sew(_) { some(Shift.begin_batch(@machine.name)) } else { none }
     connection.next_line(edit lines)
   }) catch e {
     fail Dropped { reason: if e.cause is :timed_out { "no answer in {timeout}" } else { "{e}" } }

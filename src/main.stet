@@ -16,6 +16,7 @@ import ./console
 import ./job { BatchSize }
 import ./link { Machine, Pace }
 import ./screen { Screen }
+import ./shift { Shift }
 import ./shop { Shop }
 import ./store { OpenError, Saved, Store, Turn }
 
@@ -36,8 +37,8 @@ claim never uses Shop.cancel except [console.carry_out]
 claim never uses Shop.new except [Store.load]
 
 // Machines are only spoken to by the function whose claims say what may be sent.
-claim never uses network except [net.connect, link.ask]
-claim never uses link.ask except [link.Link.connect_and_feed]
+claim never uses network except [net.connect, link.Link.ask]
+claim never uses link.Link.ask except [link.Link.connect_and_feed]
 claim never uses Shop.hear except [link.Link.connect_and_feed]
 
 // How long a shutdown may take to finish a save and print its last lines.
@@ -81,13 +82,13 @@ fn warn_of_unlisted(machines: [Machine]) {
   }
 }
 
-// Runs the console and all the machines at once, until the console ends.
+// Runs the console and all the machines at once, until the operator quits or the task is canceled.
 fn spool(store: Store, options: Options, machines: [Machine]) -> Bool {
   pace = Pace { batch_size: options.batch, timeout: options.timeout }
   (were_all_done, _) = tasks.all(
     () => {
       result = console.run(store, options.designs.path())
-      tasks.cancel_siblings()
+      if not tasks.is_canceled() { Shift.end() }
       result
     },
     () => tasks.each_index(machines.size, i => link.run(store, machines[i], pace)),
@@ -98,7 +99,10 @@ fn spool(store: Store, options: Options, machines: [Machine]) -> Bool {
 // Returns false if any command was refused.
 fn serve(options: Options, machines: [Machine]) -> Bool {
   store = Store.open(options.state.path())
-  with Saved = store.load(), Turn = semaphore.Semaphore.new(1), Screen = screen.new() {
+  with Saved = store.load(),
+      Turn = semaphore.Semaphore.new(1),
+      Screen = screen.new(),
+      Shift = shift.new() {
     screen.while_printing(() => {
       screen.show_shop(Saved.get())
       warn_of_unlisted(machines)

@@ -130,6 +130,9 @@ test "whenever the operator quits, nothing more is sent, and all that was sewn i
     enter(spooler, "add rose\nadd rose")
     if disk_delay > 0 { set_disk_fault(:slow(100ms * disk_delay)) }
     for index in [left, right] { thread(spooler, index, "red") }
+
+    // A quit isn't read until the commands before it are done.
+    expect scenarios.becomes_true(1m, () => spooler.stdout().count("is sewing") == 2)
     wait(100ms * delay)
 
     // A request that's already on its way takes a moment to arrive.

@@ -35,7 +35,10 @@ fn ask_to_stop(spooler: HostProcess, how: Stop) {
 fn stop(spooler: HostProcess, how: Stop, has_refused: Bool = false) {
   ask_to_stop(spooler, how)
   exit_code = how.exit_code else return
-  expect spooler.wait_for_exit(1s) == if exit_code == 0 and has_refused { 3 } else { exit_code }
+
+  // Only the operator's own stop waits for a batch, which takes up to 3 s.
+  limit = if how is :quit | :end_of_input { 4s } else { 1s }
+  expect spooler.wait_for_exit(limit) == if exit_code == 0 and has_refused { 3 } else { exit_code }
 }
 
 test "sending stops at a shutdown, and the next start carries on up to the thread change" {

@@ -199,7 +199,7 @@ pub fn Shop.hear(
   machine: Word,
   report: Report,
   asked: Request,
-  batch_size: BatchSize,
+  batch_size: BatchSize?,
 ) -> Request? {
   // A batch is for this machine's own job, from where it says it is, and in a confirmed thread.
   claim if result is some(:sew(batch)) {
@@ -325,6 +325,7 @@ pub fn Shop.hear(
   claim every job in @jobs {
     if job.machine == machine and result is none {
       job.status() is :needs_thread(_) | :held(_) | :finished
+        or (batch_size is none and job.status() is :sewing)
     }
   }
 
