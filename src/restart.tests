@@ -133,6 +133,26 @@ test "a saved job whose thread changes aren't its design's is held" {
   })
 }
 
+test "a job that an earlier spooler added with a hidden thread change is held" {
+  in_workshop(() => {
+    first = start_spooler("--designs designs --state state")
+    enter(first, "add rose")
+    stop(first, :quit)
+    hidden = workshop.rose.replace("thread green", "# leaf\rthread green")
+    saved = (read_file("state/jobs.json") else panic("the job was saved"))
+      .replace(`,{"at":5,"color":"green"}`, "")
+      .replace(workshop.digest_of(workshop.rose), workshop.digest_of(hidden))
+    write_file("state/jobs.json", saved)
+    write_file("state/job-1.copy", hidden)
+
+    second = start_spooler()
+    thread(second, left, "red")
+    expect last_line(second).contains("HELD at stitch 0 of 7: the spooler's copy")
+    wait(1m)
+    expect sewn(1) == 0
+  })
+}
+
 test "if progress can't be saved, nothing more is sent" {
   in_workshop(() => {
     first = start_spooler()
