@@ -75,3 +75,31 @@ test "a leading byte-order mark changes nothing but the digest" (samples: List<S
     expect parse(marked).outline == Outline { ..parse(file).outline, digest }
   }
 }
+
+table Content | text: Str {
+  thread      | "thread blue\n2 2"
+  stitch      | "1 1"
+  comment     | "# leaf"
+  blank       | " \t"
+}
+
+table Ending | text: Str {
+  lf         | "\n"
+  cr         | "\r"
+  cr_lf      | "\r\n"
+  lf_cr      | "\n\r"
+}
+
+test "however its lines end, a design is read whole or refused" {
+  var file = "thread red\n0 0\n", plain = "thread red\n0 0\n"
+  for _ in 0..2 {
+    content = each(Content.all)
+    file.add("{content.text}{each(Ending.all).text}")
+    plain.add("{content.text}\n")
+  }
+
+  rest = "{each(Content.all).text}\nend"
+  design = parse(file + rest) catch _ { return }
+  meant = parse(plain + rest)
+  expect design.stitches == meant.stitches and design.outline.changes == meant.outline.changes
+}
