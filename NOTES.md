@@ -26,6 +26,7 @@
 
 ## Other rules
 - A job sews its design file as it was when it was added or last reloaded. An edit alone doesn't reach it.
+- Beside a carriage return, white space is whatever a blank line may have, which includes no-break and zero-width spaces.
 - A job has begun, for good, once its machine has reported it past stitch 0, or has followed an outstanding batch with any report but stitch 0 of its design. The first counts even before the job has started, or in a design that a reload has just taken from it. A batch is outstanding once it's saved, even if a pause or a shutdown then keeps it from going out.
 - A `reload` also treats a job as begun for as long as it has a batch outstanding or is being wound.
 - After the lines of the jobs that take a corrected design, each one that can't gets `job 1 (rose) has begun, so it keeps its old design`, which isn't a refusal. If none takes it, the reload is refused with `can't reload rose: job 1 has begun`, which names the first.

@@ -46,7 +46,7 @@ The state folder has jobs.json, and a copy of each job's design, named `job-N.co
 - Jobs that were queued are queued again, even if they have since begun. Those that have since finished or been canceled come back without their copies, so they can't be sewn. Cancel them.
 
 ## Design files
-A design has a `thread COLOR` line before each run of stitches, an `X Y` line for each stitch, and `end` as its last line, as in demo/designs/rose. Coordinates are in tenths of a millimeter, from -32768 to 32767. A color or a machine's name is one word. Blank lines and lines that start with `#` are skipped, and so is one UTF-8 byte-order mark at the very start of the file.
+A design has a `thread COLOR` line before each run of stitches, an `X Y` line for each stitch, and `end` as its last line, as in demo/designs/rose. Coordinates are in tenths of a millimeter, from -32768 to 32767. A color or a machine's name is one word. Blank lines and lines that start with `#` are skipped, and so is one UTF-8 byte-order mark at the very start of the file. Lines end with a line feed. One that has a carriage return inside it, with more than white space on both sides, is refused, and a job's copy that has such a line counts as damaged.
 
 ## Machine messages
 The spooler connects by TCP, with no authentication, so keep the machines on the shop's own network. It sends one line at a time, and waits for one line in answer.

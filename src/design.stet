@@ -37,6 +37,7 @@ spec fn are_in_order(changes: [ThreadChange]) -> Bool {
 
 pub table Problem | message: Str {
   not_text        | "it isn't UTF-8 text"
+  carriage_return | "there's a carriage return inside it"
   unknown_line    | "expected `thread COLOR`, `X Y` or `end`"
   out_of_range    | "a coordinate has to be from -32768 to 32767"
   no_thread       | "a `thread` line has to come before the first stitch"
@@ -58,9 +59,15 @@ fn parse_coordinate(word: Str) -> i16 {
   i16.of(number) else fail Problem.out_of_range
 }
 
+// An editor may show such a line as two, while a comment would swallow the second.
+fn has_carriage_return_inside(line: Str) -> Bool {
+  line.trim().has('\r') and line.split('\r').filter(part => not part.is_blank()).size > 1
+}
+
 // Returns none for a blank line or a comment.
 fn parse_line(bytes: [u8]) -> Line? {
   text = bytes.utf8() else fail Problem.not_text
+  if has_carriage_return_inside(text) { fail Problem.carriage_return }
   if text.is_blank() or text.trim().starts_with("#") { return none }
   match text.words().list() {
     ["end"] => :end

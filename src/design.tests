@@ -53,6 +53,10 @@ test mistake_in {
   "thread r\u{1b}d\n0 0\nend"         => (1, :unknown_line)
   "thread red\n0 0\nend\n1 1"         => (4, :after_end)
   [0xff]                              => (1, :not_text)
+  ['#', '\r', 0xff]                   => (1, :not_text)
+  "\r# a \r \r # b\r"                 => (1, :carriage_return)
+  "thread red\n0 0\nend\n1\r1"        => (4, :carriage_return)
+  "# a\r\u{a0}\nthread red\n0 0\nend" => none
 }
 
 // Lines of every kind, so that both good designs and each mistake are drawn.
