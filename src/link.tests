@@ -173,6 +173,39 @@ test "a machine that answers a batch without sewing it is held" {
   })
 }
 
+test "after a repeated answer holds a job, one wind gets it going" {
+  in_workshop(() => {
+    spooler = start_spooler()
+    enter(spooler, "add rose")
+    change_machine(left, machine => machine.repeats_at = machine.requests.size + 1)
+    thread(spooler, left, "red")
+    wait(each(0s, 1m))
+    expect last_line(spooler)
+      .contains("HELD at stitch 0 of 7: the machine didn't sew its last batch")
+
+    enter(spooler, "wind 1 0")
+    wait(5s)
+    thread(spooler, left, "red")
+    finish_rose(spooler)
+    expect Floor.machine(left).connections == 2 and not spooler.stdout().contains("again")
+  })
+}
+
+test "a hold by a machine that has just come back changes the connection once, without a word" {
+  in_workshop(() => {
+    spooler = start_spooler()
+    start_rose(spooler)
+    change_machine(left, machine => machine.mishap = :stops_after_one_stitch)
+    wait(5m)
+    expect Floor.machine(left).connections == 3 and spooler.stdout().ends_with("""
+      left: it closed the connection; trying again in 1s
+      left: answering again
+      left: job 1 (rose) is HELD at stitch 3 of 7: the machine is at stitch 4. Type retry 1, wind 1 STITCH or cancel 1
+
+      """)
+  })
+}
+
 test "a batch that was sewn before another machine took the address still counts" {
   in_workshop(() => {
     spooler = start_spooler()

@@ -49,6 +49,8 @@ pub data FakeMachine {
   mishap: Mishap? = none,
   // It ignores the requests that start with this.
   ignores: Text? = none,
+  // It sends its answer twice once `requests` has this size.
+  repeats_at: Int? = none,
   job: Text? = none,
   digest: Text = "",
   sewn: Int = 0,
@@ -179,7 +181,9 @@ fn serve(index: Int, connection: net.Conn) {
     // What's left could pass for a report, if the line weren't checked for its end.
     if mishap is some(:hangs_up_in_mid_answer) { return connection.add("{names[index]} idle") }
     if mishap is some(:garbles_answer) { connection.add("? ") }
-    connection.add(report(Floor.machine(index)))
+    state = Floor.machine(index)
+    connection.add(report(state))
+    if state.repeats_at == state.requests.size { connection.add(report(state)) }
   }
 }
 
