@@ -275,6 +275,22 @@ test "whatever fails while jobs are paused and wound, no stitch is skipped or in
   })
 }
 
+test "whichever answer is repeated, it costs one hold at most, and every job is finished" {
+  in_workshop(() => {
+    number = each(1..=24)
+    change_machine(left, machine => machine.repeats_at = number)
+
+    // This operator doesn't look whether the hoop has stopped before they thread the machine.
+    change_machine(left, machine => machine.stitch_time = 100ms)
+    spooler = start_spooler()
+    enter(spooler, "add rose\nadd tulip")
+    enter(spooler, "wind 1 0")
+    attend_and_wind(spooler, 25)
+    expect sewn(1) == 7 and sewn(2) == 7 and spooler.stdout().count("is finished") == 2
+    expect spooler.stdout().count("HELD") <= 1 and not spooler.stdout().contains("trying again")
+  })
+}
+
 type Stitch = Int where 0 <= it <= 7
 
 type Rescue =
