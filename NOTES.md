@@ -2,6 +2,7 @@
 
 ## Open questions
 - **Should a job at stitch 0 in an earlier spooler's state folder count as begun, if the folder can't say?** Those spoolers kept no record of a first batch that was cut short, unless the job is still held at another stitch. Any other such job looks like one that was never sewn, so it takes a `reload` unless its machine reports it past stitch 0 first.
+- **Should a job count as begun if its first batch is answered with stitch 0?** The ticket's rule says no, so it takes a `reload`. But that answer could be a repeat of the one before, while the machine is sewing. The spooler asks again at once, and the job has begun as soon as the machine says so. A `reload` that's typed before then, or after a loss of power in that batch, breaks rule 18.
 
 ## What must always hold
 1. A machine only sews on from a checkpoint that it acknowledged, so no stitch is skipped, and none is sewn twice unless the operator winds the job back.
@@ -47,8 +48,9 @@
 - A hold drops a wind, but can't call back a request that has gone out. The hoop may then have moved, so a `retry` finds a disagreement, and the job has to be wound again.
 - A `retry`, `wind` or `cancel` of a held job doesn't wait for a silent machine's next try. If that machine has failed eight times in a row, one more failure holds the job again.
 - A job is also held if the spooler's copy of its design is damaged, can't be read or has other thread changes than the saved job.
+- When a machine's own answer holds its job, the spooler connects again at once, and doesn't wait for the next poll.
 - A machine has 10 s to accept a connection, whatever `--timeout` says.
-- A run of failures ends at any report that moves the job's checkpoint forward, or at a connection's second answer. A job that's already held still needs its `retry`. Failures after the eighth aren't printed, and the count starts again at a restart.
+- A run of failures ends at any report that moves the job's checkpoint forward, or at the second answer since the last failure. A job that's already held still needs its `retry`. Failures after the eighth aren't printed, and the count starts again at a restart.
 - `quit` waits for a batch even if its job has since been paused or canceled. It doesn't wait for the answer to a `status`, `load` or `wind`, or finish sending a line that's only partly sent. If the wait ends in a failure, nothing more is printed, and the exit code is as usual.
 - If a save fails, the spooler stops, and doesn't sew what it can't record. It refuses to start on a state file that can't be read or breaks the rules, or on a state folder that another spooler is using.
 - jobs.json has no checksum, so that it can be mended by hand.

@@ -60,6 +60,8 @@ The spooler connects by TCP, with no authentication, so keep the machines on the
 
 The answer is `NAME at JOB DIGEST SEWN`, or `NAME idle` if it has no design or has lost its place. SEWN has to be the true count, which a wind sets to its STITCH. A machine answers only once it has stopped sewing, and ignores both an unfinished line and any connection but its newest.
 
+After a machine's own answer holds its job, the next request goes on a new connection, in case the answers are out of step. **A repeated answer can still cost a batch.** It's taken for that batch's answer, so the job is held with "the machine didn't sew its last batch", and the wind that gets it going has the batch sewn again.
+
 ## What's proved
 A job's *checkpoint* is the stitch that it would carry on from. A batch is *outstanding* until its machine says what became of it. A job has *started* once its machine has acknowledged its design, even if nothing is sewn yet.
 

@@ -36,6 +36,8 @@ type Link {
   // The design that the last batch or wind came from.
   design: Design? = none,
   failures: Int = 0,
+  // Whether the machine has answered since its last failure.
+  has_answered: Bool = false,
 }
 
 // Feeds the machine until the spooler shuts down, and fails only if progress can't be saved.
@@ -60,6 +62,7 @@ fn Link.back_off(edit self, reason: Str) {
 
   name = @machine.name
   @failures += 1
+  @has_answered = false
   delay = backoff.delay_after(@failures, first_retry_delay, max_retry_delay)
 
   // Reporting every failure of a machine that's switched off would bury the other machines' news.
@@ -94,6 +97,7 @@ spec fn is_last_report_saved() -> Bool {
       or (last Saved.get returned was and was == now))
 }
 
+// Returns at a shutdown, or to have the connection replaced without counting a failure.
 fn Link.connect_and_feed(edit self) {
   claim before net.connect(host, port) {
     host == (old @machine).host and port == (old @machine).port
@@ -139,7 +143,7 @@ fn Link.connect_and_feed(edit self) {
   connection = net.connect(@machine.host, @machine.port) catch e { fail Dropped { reason: "{e}" } }
 
   var lines = streams.LineReader.new_fail_fast(max_report_bytes)
-  var request = Request.status, is_first_answer = true
+  var request = Request.status
   while not is_shutting_down() {
     invariant request is :status or is_last_report_saved()
 
@@ -150,17 +154,17 @@ fn Link.connect_and_feed(edit self) {
 
     report = @ask(connection, edit lines, request, line)
     is_expected_machine = report.machine == @machine.name
-    if is_first_answer and is_expected_machine and @failures > 0 {
+    if not @has_answered and is_expected_machine and @failures > 0 {
       say("{@machine.name}: answering again")
     }
 
-    (next, has_moved) = @store.change((edit shop) => {
-      sewn = shop.sewn_on(@machine.name)
+    (next, has_moved, is_new_hold) = @store.change((edit shop) => {
+      (sewn, was_held) = (shop.sewn_on(@machine.name), shop.is_held(@machine.name))
 
       // A batch that will never be sent mustn't be saved as outstanding.
       batch_size: BatchSize? = if Shift.is_over() { none } else { @pace.batch_size }
       answer = shop.hear(@machine.name, report, request, batch_size)
-      (answer, shop.sewn_on(@machine.name) > sewn)
+      (answer, shop.sewn_on(@machine.name) > sewn, shop.is_held(@machine.name) and not was_held)
     })
 
     if not is_expected_machine {
@@ -169,8 +173,11 @@ fn Link.connect_and_feed(edit self) {
 
     // A first answer that moves nothing isn't enough, since a machine may give that and then go
     // silent every time.
-    if has_moved or not is_first_answer { @failures = 0 }
-    is_first_answer = false
+    if has_moved or @has_answered { @failures = 0 }
+    @has_answered = true
+
+    // That may have been an earlier request's answer, and then so would each one after it.
+    if is_new_hold { return }
 
     // After a wait, the machine is asked where it is before it's sent anything.
     if next is none and not Shift.is_over() {

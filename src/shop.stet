@@ -130,6 +130,8 @@ pub fn Shop.has_design(self, id: JobId, digest: Str) -> Bool {
 // The checkpoint of this machine's job, or 0 if it has none.
 pub fn Shop.sewn_on(self, machine: Str) -> Size { @job_on(machine)?.sewn else 0 }
 
+pub fn Shop.is_held(self, machine: Str) -> Bool { @job_on(machine)?.status() is some(:held(_)) }
+
 fn Shop.find_job_on(self, machine: Str) -> Size? { @jobs.find_where(job => job.machine == machine) }
 
 fn Shop.find_job(self, id: JobId) -> Size? { @jobs.find_where(job => job.order.id == id) }

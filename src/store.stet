@@ -42,7 +42,7 @@ fn Latest.has_design(self, id: JobId, digest: Str) -> Bool { @shop.has_design(id
 
 fn Latest.has_work_for(self, machine: Str) -> Bool { @shop.has_work_for(machine) }
 
-fn Latest.is_held(self, machine: Str) -> Bool { @shop.job_on(machine)?.status() is some(:held(_)) }
+fn Latest.is_held(self, machine: Str) -> Bool { @shop.is_held(machine) }
 
 fn Latest.stopping(self) -> JobId? { @stopping }
 
