@@ -57,6 +57,35 @@ test "separate drops never add up to a hold, or to a longer delay" {
   })
 }
 
+test "a machine that closes quiet connections waits at a thread change without a word" {
+  in_workshop(() => {
+    change_machine(left, machine => machine.quiet_limit = 5s)
+    spooler = start_spooler()
+    enter(spooler, "add rose")
+    thread(spooler, left, "red")
+    wait(10m)
+    expect retry_notices(spooler).is_empty() and last_line(spooler).ends_with("thread left green")
+    thread(spooler, left, "green")
+    wait(2s)
+    expect last_line(spooler) == "left: job 1 (rose) is finished"
+  })
+}
+
+test "a closed quiet connection ends a run of failures, and a failure of the new one counts" {
+  in_workshop(() => {
+    change_machine(left, machine => machine.ignores = "")
+    spooler = start_spooler("{workshop.one_machine} --timeout 2s")
+    expect scenarios.becomes_true(1m, () => retry_notices(spooler).size == 3)
+    change_machine(left, machine => machine.ignores = none)
+    expect scenarios.becomes_true(1m, () => last_line(spooler) == "left: answering again")
+
+    drop_connection(left)
+    change_machine(left, machine => machine.ignores = "")
+    wait(12.5s)
+    expect retry_notices(spooler)[3..] == ["left: no answer in 2s; trying again in 1s"]
+  })
+}
+
 test "a job is held at the eighth failure in a row, and later ones aren't printed" {
   in_workshop(() => {
     spooler = start_spooler("{workshop.one_machine} --timeout 5s")

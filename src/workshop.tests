@@ -51,6 +51,9 @@ pub data FakeMachine {
   ignores: Text? = none,
   // It sends its answer twice once `requests` has this size.
   repeats_at: Int? = none,
+  // It hangs up on a connection that has been quiet for this long.
+  quiet_limit: Duration = forever,
+  hangs_up_by_reset: Bool = false,
   job: Text? = none,
   digest: Text = "",
   sewn: Int = 0,
@@ -160,7 +163,11 @@ fn serve(index: Int, connection: net.Conn) {
   now = Clock.now()
   change_machine(index, machine => machine.connected_at.push(now))
   var lines = streams.LineReader.new(1000)
-  while connection.next_line(edit lines) {
+  if Floor.machine(index).hangs_up_by_reset { net.Net.reset_on_close(connection) }
+  while tasks.limit_waits(
+    Floor.machine(index).quiet_limit,
+    () => connection.next_line(edit lines),
+  ) {
     while Floor.machine(index).is_busy and tasks.sleep(100ms) is :woke {}
     if Floor.machine(index).connections != number { return }  // A newer one has replaced it.
     request = lines.line().utf8_lossy()
