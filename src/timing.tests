@@ -71,6 +71,43 @@ test "a machine that closes quiet connections waits at a thread change without a
   })
 }
 
+test "however and whenever a machine closes quiet connections, the operator sees no difference" {
+  in_workshop(() => {
+    (limit, by_reset) = (each(200ms, 5s, 10s), each(false, true))
+    change_machine(
+      left,
+      machine => (machine.quiet_limit, machine.hangs_up_by_reset) = (limit, by_reset),
+    )
+
+    // The right machine keeps its connection, and is given the same work.
+    spooler = start_spooler(two_machines)
+    wait(4m)
+    enter(spooler, "add rose\nadd rose")
+    for step in [
+      "red", "pause 1\npause 2", "retry 1\nretry 2", "wind 1 2\nwind 2 2", "red", "green",
+    ] {
+      wait(4m)
+      if step.has(' ') {
+        enter(spooler, step)
+      } else {
+        for index in [left, right] { thread(spooler, index, step) }
+      }
+    }
+
+    wait(5s)
+    expect lines_about(spooler, left) == lines_about(spooler, right)
+    expect sewn(1) == 7 and sewn(2) == 7
+  })
+}
+
+// Leaves out the machine's name and its job's number.
+fn lines_about(spooler: HostProcess, index: Int) -> List<Text> {
+  machine = Floor.machine(index)
+  job = machine.job else panic("each machine has had a job")
+  lines = spooler.stdout().lines().filter(line => line.starts_with(machine.name))
+  lines.map(line => line.replace(machine.name, "").replace("stitch ", "#").replace(" {job}", ""))
+}
+
 test "a closed quiet connection ends a run of failures, and a failure of the new one counts" {
   in_workshop(() => {
     change_machine(left, machine => machine.ignores = "")
