@@ -3,6 +3,7 @@
 ## Open questions
 - **Should a job at stitch 0 in an earlier spooler's state folder count as begun, if the folder can't say?** Those spoolers kept no record of a first batch that was cut short, unless the job is still held at another stitch. Any other such job looks like one that was never sewn, so it takes a `reload` unless its machine reports it past stitch 0 first.
 - **Should a job count as begun if its first batch is answered with stitch 0?** The ticket's rule says no, so it takes a `reload`. But that answer could be a repeat of the one before, while the machine is sewing. The spooler asks again at once, and the job has begun as soon as the machine says so. A `reload` that's typed before then, or after a loss of power in that batch, breaks rule 18.
+- **Should a batch that finds its connection closed count as a failure, if the spooler was slow to send it?** The ticket only lets off a `status`, so it does. A disk that delayed one batch past its machine's limit for quiet on eight tries in a row would break rule 20.
 
 ## What must always hold
 1. A machine only sews on from a checkpoint that it acknowledged, so no stitch is skipped, and none is sewn twice unless the operator winds the job back.
@@ -24,6 +25,7 @@
 17. A checkpoint past stitch 0 is never carried over to another design.
 18. A job whose machine may have sewn any of it never takes another design, even after a kill.
 19. After `quit`, nothing more is sent, and a batch that's answered in time is saved.
+20. Closing quiet connections never gets a machine's job held for silence.
 
 ## Other rules
 - A job sews its design file as it was when it was added or last reloaded. An edit alone doesn't reach it.
@@ -50,7 +52,7 @@
 - A job is also held if the spooler's copy of its design is damaged, can't be read or has other thread changes than the saved job.
 - When a machine's own answer holds its job, the spooler connects again at once, and doesn't wait for the next poll.
 - A machine has 10 s to accept a connection, whatever `--timeout` says.
-- A run of failures ends at any report that moves the job's checkpoint forward, or at the second answer since the last failure. A job that's already held still needs its `retry`. Failures after the eighth aren't printed, and the count starts again at a restart.
+- A run of failures ends at any report that moves the job's checkpoint forward, at the second answer since the last failure, or when any `status` but a connection's first finds it closed or reset. A job that's already held still needs its `retry`. Failures after the eighth aren't printed, and the count starts again at a restart.
 - `quit` waits for a batch even if its job has since been paused or canceled. It doesn't wait for the answer to a `status`, `load` or `wind`, or finish sending a line that's only partly sent. If the wait ends in a failure, nothing more is printed, and the exit code is as usual.
 - If a save fails, the spooler stops, and doesn't sew what it can't record. It refuses to start on a state file that can't be read or breaks the rules, or on a state folder that another spooler is using.
 - jobs.json has no checksum, so that it can be mended by hand.

@@ -32,7 +32,7 @@ To correct a design, edit its file and type `reload rose`. **A job that has begu
 
 A `quit` waits for each batch until it's answered, its connection fails or it times out. The next start asks about any that wasn't answered. **Ctrl-C, SIGTERM and SIGHUP don't wait, even after a `quit`, and that can cost a batch.** If the machine finishes it and is then switched off, nothing shows that it was sewn, so the job can only go on by being wound back to sew it again.
 
-`--batch` sets the stitches in a batch (100), and `--timeout` how long a machine has to answer or to sew one (1m). A machine that fails is tried again after 1, 2, 4, 8, 16 and 32 seconds, and then every minute. At the eighth failure in a row, its job is held. Progress starts the count again, so a machine that's late with every batch still finishes.
+`--batch` sets the stitches in a batch (100), and `--timeout` how long a machine has to answer or to sew one (1m). A machine that fails is tried again after 1, 2, 4, 8, 16 and 32 seconds, and then every minute. At the eighth failure in a row, its job is held. Progress starts the count again, so a machine that's late with every batch still finishes. A machine may close a quiet connection. If the `status` after a wait finds it closed, the spooler connects again at once, and that's no failure.
 
 The exit code is 1 if the state can't be read or saved or the output is closed, 2 for a wrong option or list of machines, and 3 if a piped command was refused.
 
@@ -113,7 +113,7 @@ A job's *checkpoint* is the stitch that it would carry on from. A batch is *outs
 The proofs say what may be sent and saved, and not that the spooler ever gets round to it. So it's only tested that a typed command is read correctly, carried out and saved, and that the right prompt or answer is printed. Most proofs are about calls that aren't canceled, and they trust Stet's libraries. A release also proves that the program's own code can only panic at a written `panic` or an overflowing count.
 
 ## What's tested
-The rest is only tested: that jobs do get sewn, what's printed, the 10 s poll, timeouts, retries and the count of failures, shutdown and restart, that a kill or a power cut never leaves a folder that's refused, that a pause or a cancel stops the batches as soon as the commands before it are done, that changes from several machines take turns, and that a waiting, held or silent machine doesn't stop the others. The tests run the whole program against simulated machines that fail at any stitch that's skipped, repeated without a wind, wrongly threaded, or from another design than its job's or its garment's, through dropped connections, kills, power cuts and disk faults.
+The rest is only tested: that jobs do get sewn, what's printed, the 10 s poll, timeouts, retries and the count of failures, when a connection is replaced, shutdown and restart, that a `quit` waits for each batch, that a kill or a power cut never leaves a folder that's refused, that a pause or a cancel stops the batches as soon as the commands before it are done, that changes from several machines take turns, and that a waiting, held or silent machine doesn't stop the others. The tests run the whole program against simulated machines that fail at any stitch that's skipped, repeated without a wind, wrongly threaded, or from another design than its job's or its garment's, through dropped connections, kills, power cuts and disk faults.
 
 Six scripts run the built program over real sockets. test/two_machines.py sews two designs of a million stitches, test/wind.py winds one of two million after its machine has lost power, test/reload.py kills a reload of twelve large jobs and types it again, test/shutdown.py shuts down while a large design is being parsed, test/large_add.py sews while one is being added, and test/paused_screen.py sews while nobody reads the output.
 

@@ -26,8 +26,8 @@ const max_report_bytes = 1024
 pub data Machine is Json { name: Word, host: net.Host, port: net.Port }
 pub data Pace { batch_size: BatchSize, timeout: Duration }
 
-// Why a connection was given up.
-type Dropped { reason: Text }
+// Why a connection was given up. `is_closed` means that the machine closed or reset it.
+type Dropped { reason: Text, is_closed: Bool = false }
 
 type Link {
   store: read Store,
@@ -45,7 +45,7 @@ pub fn run(store: Store, machine: Machine, pace: Pace) {
   var link = Link { store, machine, pace }
   shift.until_over(machine.name, () => {
     while not is_shutting_down() {
-      link.connect_and_feed() catch Dropped { reason } {
+      link.connect_and_feed() catch Dropped { reason, .. } {
         if is_shutting_down() { return }
         link.back_off(reason)
       }
@@ -143,7 +143,7 @@ fn Link.connect_and_feed(edit self) {
   connection = net.connect(@machine.host, @machine.port) catch e { fail Dropped { reason: "{e}" } }
 
   var lines = streams.LineReader.new_fail_fast(max_report_bytes)
-  var request = Request.status
+  var request = Request.status, is_new_connection = true
   while not is_shutting_down() {
     invariant request is :status or is_last_report_saved()
 
@@ -152,7 +152,14 @@ fn Link.connect_and_feed(edit self) {
       continue
     }
 
-    report = @ask(connection, edit lines, request, line)
+    report = @ask(connection, edit lines, request, line) catch dropped {
+      // Any `status` but the first follows a wait, in which the machine is free to hang up.
+      if is_new_connection or request is not :status or not dropped.is_closed { fail dropped }
+      @failures = 0
+      return
+    }
+
+    is_new_connection = false
     is_expected_machine = report.machine == @machine.name
     if not @has_answered and is_expected_machine and @failures > 0 {
       say("{@machine.name}: answering again")
@@ -206,10 +213,14 @@ fn Link.ask(
     _batch = if request is :sew(_) { some(Shift.begin_batch(@machine.name)) } else { none }
     connection.next_line(edit lines)
   }) catch e {
-    fail Dropped { reason: if e.cause is :timed_out { "no answer in {timeout}" } else { "{e}" } }
+    if e.cause is :timed_out { fail Dropped { reason: "no answer in {timeout}" } }
+    fail Dropped { reason: "{e}", is_closed: e.cause is :gone }
   }
 
-  if not has_answer { fail Dropped { reason: "it closed the connection" } }
+  if not has_answer {
+    fail Dropped { reason: "it closed the connection", is_closed: true }
+  }
+
   protocol.parse_report(lines.line()) else fail Dropped { reason: "its answer isn't a report" }
 }
 

@@ -39,12 +39,14 @@ test "a machine with nothing to sew is asked for its status every 10 s" {
   })
 }
 
-test "separate drops never add up to a hold, or to a longer delay" {
+test "separate failures never add up to a hold, or to a longer delay" {
   in_workshop(() => {
-    spooler = start_spooler()
+    spooler = start_spooler("{workshop.one_machine} --timeout 5s")
     enter(spooler, "add rose")
-    for _ in 0..12 {
-      drop_connection(left)
+    for count in 1..=12 {
+      change_machine(left, machine => machine.ignores = "")
+      expect scenarios.becomes_true(20s, () => retry_notices(spooler).size == count)
+      change_machine(left, machine => machine.ignores = none)
       wait(30s)
     }
 
