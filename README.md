@@ -115,7 +115,7 @@ The proofs say what may be sent and saved, and not that the spooler ever gets ro
 ## What's tested
 The rest is only tested: that jobs do get sewn, what's printed, the 10 s poll, timeouts, retries and the count of failures, when a connection is replaced, shutdown and restart, that a `quit` waits for each batch, that a kill or a power cut never leaves a folder that's refused, that a pause or a cancel stops the batches as soon as the commands before it are done, that changes from several machines take turns, and that a waiting, held or silent machine doesn't stop the others. The tests run the whole program against simulated machines that fail at any stitch that's skipped, repeated without a wind, wrongly threaded, or from another design than its job's or its garment's, through dropped connections, kills, power cuts and disk faults.
 
-Six scripts run the built program over real sockets. test/two_machines.py sews two designs of a million stitches, test/wind.py winds one of two million after its machine has lost power, test/reload.py kills a reload of twelve large jobs and types it again, test/shutdown.py shuts down while a large design is being parsed, test/large_add.py sews while one is being added, and test/paused_screen.py sews while nobody reads the output.
+Seven scripts run the built program over real sockets. test/two_machines.py sews two designs of a million stitches, test/wind.py winds one of two million after its machine has lost power, test/reload.py kills a reload of twelve large jobs and types it again, test/shutdown.py shuts down while a large design is being parsed, test/connections.py closes connections, repeats an answer and quits during a batch of a million, test/large_add.py sews while one is being added, and test/paused_screen.py sews while nobody reads the output.
 
 ## What's checked as it runs
 At each start, the saved state is checked for missing parts and against the rules. It has no checksum, so that it can be mended by hand, and damage that passes those checks isn't noticed. A job's design, as it was read from its copy, is checked against the job's digest and thread changes before each batch or wind. Nothing can check that a machine's count is true, or that the operator put on the thread that they confirmed.
