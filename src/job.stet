@@ -476,6 +476,7 @@ fn Job.move_to(edit self, stitch: Size) {
   furthest = @furthest()
   (@sewn, @sent) = (stitch, stitch)
   @wound_from = if stitch < furthest { furthest } else { none }
+  if stitch > 0 { @is_begun = none }
 }
 
 // If the report is from the job's own machine, counts the outstanding batch or forgets it.

@@ -432,3 +432,17 @@ test "whatever has happened, a job takes another design just if it can't have be
     expect (reloaded == job) == (has_begun or is_batch_out or job.status() is :winding(_))
   }
 }
+
+test "once a batch has counted, the checkpoint is all that's saved to show that a job has begun" {
+  var job = waiting_job()
+  if each(false, true) {
+    _ = job.hear(at(2), :status, 3)
+    expect job.is_begun == true and job.release()
+    _ = job.hear(at(0), :status, 3)
+  }
+
+  expect job.confirm_thread("red")
+  batch = job.hear(at(0), :status, 3) else panic("it's sewing")
+  _ = job.hear(at(3), batch, 3)
+  expect job.has_begun() and not json.encode(job).contains("is_begun")
+}
