@@ -1,10 +1,5 @@
 # Notes
 
-## Open questions
-- **Should a job at stitch 0 in an earlier spooler's state folder count as begun, if the folder can't say?** Those spoolers kept no record of a first batch that was cut short, unless the job is still held at another stitch. Any other such job looks like one that was never sewn, so it takes a `reload` unless its machine reports it past stitch 0 first.
-- **Should a job count as begun if its first batch is answered with stitch 0?** The ticket's rule says no, so it takes a `reload`. But that answer could be a repeat of the one before, while the machine is sewing. The spooler asks again at once, and the job has begun as soon as the machine says so. A `reload` that's typed before then, or after a loss of power in that batch, breaks rule 18.
-- **Should a batch that finds its connection closed count as a failure, if the spooler was slow to send it?** The ticket only lets off a `status`, so it does. A disk that delayed one batch past its machine's limit for quiet on eight tries in a row would break rule 20.
-
 ## What must always hold
 1. A machine only sews on from a checkpoint that it acknowledged, so no stitch is skipped, and none is sewn twice unless the operator winds the job back.
 2. A machine is only sent stitches if the design that it has loaded is exactly the job's.

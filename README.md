@@ -45,6 +45,11 @@ The state folder has jobs.json, and a copy of each job's design, named `job-N.co
 - Jobs that were reloaded since go back to their old design, but their copies don't, so they can't be sewn until they're reloaded again.
 - Jobs that were queued are queued again, even if they have since begun. Those that have since finished or been canceled come back without their copies, so they can't be sewn. Cancel them.
 
+## Limits
+- **An earlier spooler's state folder can't always show that a job has begun.** Those spoolers kept no record of a first batch that was cut short, unless the job is still held at another stitch. Any other such job looks like one that was never sewn, so it takes a `reload` unless its machine reports it past stitch 0 first.
+- **A job hasn't begun if its first batch is answered with stitch 0.** That answer could be a repeat of the one before, while the machine is in fact sewing. The spooler asks again at once, and the job has begun as soon as the machine says so. But a `reload` that's typed before then, or after the machine loses power in that batch, still changes the design.
+- **A batch that finds its connection closed counts as a failure,** even if the spooler was slow to send it. So a job is held for silence if a slow disk delays one batch past its machine's limit for a quiet connection on eight tries in a row.
+
 ## Design files
 A design has a `thread COLOR` line before each run of stitches, an `X Y` line for each stitch, and `end` as its last line, as in demo/designs/rose. Coordinates are in tenths of a millimeter, from -32768 to 32767. A color or a machine's name is one word. Blank lines and lines that start with `#` are skipped, and so is one UTF-8 byte-order mark at the very start of the file. Lines end with a line feed. One that has a carriage return inside it, with more than white space on both sides, is refused, and a job's copy that has such a line counts as damaged.
 
