@@ -2,10 +2,11 @@
 // spoolers saved.
 import server/scenarios { main_host, read_file, run_command, write_file }
 import ./main
+import ./saved_forms { ten_stitches }
 
 with scenarios
 
-const rose = "thread red\n0 0\n1 0\n2 0\n3 0\n4 0\nthread blue\n0 1\n1 1\n2 1\n3 1\n4 1\nend\n"
+const original = ten_stitches.file
 const choices = "Type retry 1, wind 1 STITCH or cancel 1"
 const help = "commands: add FILE, reload FILE, thread MACHINE COLOR, pause JOB, wind JOB STITCH, retry JOB, cancel JOB, status, quit"
 
@@ -13,28 +14,11 @@ const at_start = `"stage":"active","is_loaded":true,"sewn":0,"sent":0`
 const sewing = `"stage":"active","is_loaded":true,"sewn":2,"sent":4,"confirmed_at":0`
 const finished = `"stage":"active","is_loaded":true,"sewn":10,"sent":10,"confirmed_at":5`
 
-fn order(id: Int) -> Text {
-  digest = "dae3e442fbad52a39e76a8cc2cb135b6a8f5a9a753c367bda0cd5a5a5e52dc1a"
-  changes = `[{"at":0,"color":"red"},{"at":5,"color":"blue"}]`
-  outline = "\{\"digest\":\"{digest}\",\"size\":10,\"changes\":{changes}}"
-  "\{\"id\":{id},\"name\":\"rose\",\"outline\":{outline}}"
-}
-
 // Jobs in these states are on the left and the right machine, and `queued` more follow them.
 fn with_jobs(states: [Str], queued: Size, scene: fn()) {
-  names = ["left", "right"]
-  jobs = List
-    .filled_by(
-      states.size,
-      i => "\{\"order\":{order(i + 1)},\"machine\":\"{names[i]}\",{states[i]}}",
-    )
-    .join(",")
-  queue = List.filled_by(queued, i => order(states.size + i + 1)).join(",")
-  next_id = states.size + queued + 1
-  saved = "\{\"next_id\":{next_id},\"queue\":[{queue}],\"jobs\":[{jobs}]}"
-  scenarios.run(main.main, autostart: false, files: [("designs/rose", rose)], () => {
-    write_file("state/jobs.json", saved)
-    for id in 1..next_id { write_file("state/job-{id}.copy", rose) }
+  scenarios.run(main.main, autostart: false, files: [("designs/rose", original)], () => {
+    write_file("state/jobs.json", ten_stitches.jobs_json(states, queued))
+    for id in 1..=states.size + queued { write_file("state/job-{id}.copy", original) }
     scene()
   })
 }
@@ -217,7 +201,7 @@ fn edit_saved(from: Str, to: Str) {
 }
 
 test "a reload gives the corrected design to each job of that name, once" {
-  with_queue([("rose", rose), ("dot", dot), ("rose", rose)], () => {
+  with_queue([("rose", original), ("dot", dot), ("rose", original)], () => {
     write_file("designs/rose", corrected)
     expect output_of("reload rose\nstatus\n", 0) == """
       job 1 (rose) is queued, with 10 stitches
@@ -246,7 +230,7 @@ test "a reload gives the corrected design to each job of that name, once" {
 }
 
 test "a refused reload gives the first reason that applies, and changes nothing" {
-  with_queue([("rose", rose), ("dot", dot), ("rose", rose)], () => {
+  with_queue([("rose", original), ("dot", dot), ("rose", original)], () => {
     write_file("designs/rose", "thread red\n0 0\n1 zero\nend\n")
     write_file("designs/lily", dot)
     _ = main_host().edit_disk(disk => disk.files.swap_remove("designs/dot"))
@@ -272,11 +256,11 @@ test "a refused reload gives the first reason that applies, and changes nothing"
 
 test "a reload goes by the exact name, and by the exact contents" {
   designs: [(Str, Str)] = [
-    ("rose", rose),
+    ("rose", original),
     ("rose 2", dot),
-    ("alias", rose),
+    ("alias", original),
     ("rose", corrected),
-    ("rose 2", rose),
+    ("rose 2", original),
   ]
   with_queue(designs, () => {
     edit_saved("alias", "./rose")
@@ -302,7 +286,8 @@ test "a reload goes by the exact name, and by the exact contents" {
 
 test "a reload passes over a finished job, and one of another name that has the same design" {
   with_jobs([finished, sewing], 1, () => {
-    edit_saved(order(2), order(2).replace("rose", "lily"))
+    order = ten_stitches.order(2)
+    edit_saved(order, order.replace("rose", "lily"))
     write_file("designs/rose", corrected)
     expect output_of("reload rose\nstatus\ncancel 3\nreload rose\n", 3) == """
       left: job 1 (rose) is finished
@@ -340,7 +325,7 @@ test "a job that has begun keeps its design, and a reload that no job can take i
       job 3 (rose) is queued, with 12 stitches
 
       """
-    expect read_file("state/job-1.copy") == rose and read_file("state/job-2.copy") == corrected
+    expect read_file("state/job-1.copy") == original and read_file("state/job-2.copy") == corrected
   })
 }
 
@@ -350,7 +335,7 @@ test "a reload mends a damaged copy of the same design, even for a job that has 
     expect output_of("reload rose\nreload rose\n", 0).ends_with(
       "wait\njob 1 (rose) now has the corrected design, with 10 stitches\nrose hasn't changed\n"
     )
-    expect read_file("state/job-1.copy") == rose
+    expect read_file("state/job-1.copy") == original
   })
 }
 

@@ -1,7 +1,8 @@
-const rose = "# A rose\nthread red\n0 0\n-32768 32767\n\nthread green\r\n  5   -5\nend\n"
+// This has a comment, a blank line, a CR LF, extra spaces and the extreme coordinates.
+const untidy = "# A rose\nthread red\n0 0\n-32768 32767\n\nthread green\r\n  5   -5\nend\n"
 
 test "a design has its stitches and thread changes in order" {
-  design = parse(rose)
+  design = parse(untidy)
   expect design.stitches
     == [Stitch { x: 0, y: 0 }, Stitch { x: -32768, y: 32767 }, Stitch { x: 5, y: -5 }]
   expect design.outline.changes
@@ -32,8 +33,8 @@ test "the digest is what sha256sum prints for the file" {
 }
 
 test "a file that's cut short anywhere is refused" {
-  size = each(0..rose.size - 1)
-  expect parse(rose[..size]) fails InvalidDesign { .. }
+  size = each(0..untidy.size - 1)
+  expect parse(untidy[..size]) fails InvalidDesign { .. }
 }
 
 fn mistake_in(file: [u8]) -> (Int, Problem)? {

@@ -2,8 +2,8 @@
 import server/scenarios {
   CommandResult, check_all_or_nothing, read_file, run_command, start_command, wait, write_file,
 }
+import ./workshop { rose }
 
-const rose = "thread red\n0 0\n1 0\n2 0\n3 0\n4 0\nthread green\n5 0\n6 0\nend\n"
 const spooler = "--designs designs --state state"
 
 fn with_designs(scene: fn()) {

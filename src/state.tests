@@ -3,25 +3,14 @@ import json
 import server/scenarios { CommandResult, main_host, power_loss, read_file, run_command, write_file }
 import ./main
 import ./protocol { JobId }
+import ./saved_forms { three_stitches }
 
 with scenarios
 
-const rose = "thread red\n0 0\n1 1\nthread blue\n2 2\nend\n"
 const spooler = "--designs designs --state state"
 
-// These are written out, since they have to stay as earlier spoolers saved them.
-fn order(id: Int) -> Text {
-  digest = "4ca7718d413abf92c11feb5b6f22b4fe04d60263fb6c7a9b42ea266fa95f0af3"
-  changes = `[{"at":0,"color":"red"},{"at":2,"color":"blue"}]`
-  outline = "\{\"digest\":\"{digest}\",\"size\":3,\"changes\":{changes}}"
-  "\{\"id\":{id},\"name\":\"rose\",\"outline\":{outline}}"
-}
-
 // Job 1 is on the left machine, in this state, and job 2 is queued.
-fn two_jobs(state: Str) -> Text {
-  job = "\{\"order\":{order(1)},\"machine\":\"left\",{state}}"
-  "\{\"next_id\":3,\"queue\":[{order(2)}],\"jobs\":[{job}]}"
-}
+fn two_jobs(state: Str) -> Text { three_stitches.jobs_json([state], queued: 1) }
 
 const waiting = `"stage":"active","is_loaded":true,"sewn":2,"sent":2`
 const sewing = `"stage":"active","is_loaded":true,"sewn":0,"sent":2,"confirmed_at":0`
@@ -36,8 +25,8 @@ fn held(reason: Str) -> Text {
 
 // The state folder starts with a design in each of these files.
 fn with_state_files(names: [Str], scene: fn()) {
-  scenarios.run(main.main, autostart: false, files: [("designs/rose", rose)], () => {
-    for name in names { write_file("state/{name}", rose) }
+  scenarios.run(main.main, autostart: false, files: [("designs/rose", three_stitches.file)], () => {
+    for name in names { write_file("state/{name}", three_stitches.file) }
     scene()
   })
 }
@@ -55,7 +44,7 @@ fn refusal() -> Text {
 
 test "a jobs.json with no parts, no queue or no stage for a job is refused" {
   with_two_copies(() => {
-    no_queue = two_jobs(waiting).replace("\"queue\":[{order(2)}],", "")
+    no_queue = two_jobs(waiting).replace("\"queue\":[{three_stitches.order(2)}],", "")
     no_stage = two_jobs(`"is_loaded":true,"sewn":2,"sent":2`)
     write_file("state/jobs.json", each("\{}", no_queue, no_stage))
     expect refusal().starts_with("spooler: jobs.json is damaged: ")
@@ -201,7 +190,7 @@ test "without jobs.json, any job's copy stops a start, and no other file does" (
   ]
   with_state_files(others.map(name => name[..]), () => {
     if each(false, true) {
-      write_file("state/job-{id}.copy", rose)
+      write_file("state/job-{id}.copy", three_stitches.file)
       expect refusal().starts_with("spooler: jobs.json is missing")
     } else {
       expect run_command(spooler) == CommandResult { stdout: "there are no jobs\n" }
