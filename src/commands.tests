@@ -14,10 +14,10 @@ const at_start = `"stage":"active","is_loaded":true,"sewn":0,"sent":0`
 const sewing = `"stage":"active","is_loaded":true,"sewn":2,"sent":4,"confirmed_at":0`
 const finished = `"stage":"active","is_loaded":true,"sewn":10,"sent":10,"confirmed_at":5`
 
-// Jobs in these states are on the left and the right machine, and `queued` more follow them.
-fn with_jobs(states: [Str], queued: Size, scene: fn()) {
+// Jobs in these states are on these machines, and `queued` more follow them.
+fn with_jobs(states: [Str], queued: Size, machines: [Str] = ["left", "right"], scene: fn()) {
   scenarios.run(main.main, autostart: false, files: [("designs/rose", original)], () => {
-    write_file("state/jobs.json", ten_stitches.jobs_json(states, queued))
+    write_file("state/jobs.json", ten_stitches.jobs_json(states, queued, machines))
     for id in 1..=states.size + queued { write_file("state/job-{id}.copy", original) }
     scene()
   })
@@ -173,6 +173,35 @@ test "a job that's wound back to stitch 0 doesn't ask for its garment to be hoop
       left: not in the list of machines, so job 1 has to wait
       right: not in the list of machines, so job 2 has to wait
       left: job 1 (rose) is sewing at stitch 0 of 10
+
+      """
+  })
+}
+
+test "each hold is explained, and a held job is retried, or wound up to its furthest checkpoint" {
+  states: [Str] = [
+    `"stage":{"held":{"other_machine":"b"}},"is_loaded":true,"sewn":2,"sent":4`,
+    `"stage":{"held":"other_design"},"is_loaded":true,"sewn":5,"sent":5`,
+    `"stage":{"held":"batch_refused"},"is_loaded":true,"sewn":3,"sent":3`,
+    `"stage":{"held":"damaged_copy"},"is_loaded":true,"sewn":0,"sent":0`,
+    `"stage":{"held":{"wind_refused":1}},"is_loaded":true,"sewn":4,"sent":4,"wound_from":7`,
+  ]
+  with_jobs(states, 0, machines: ["a", "b", "c", "d", "e"], () => {
+    expect output_of("retry 1\nthread b blue\nwind 5 8\nwind 5 7\n", 3) == """
+      a: job 1 (rose) is HELD at stitch 2 of 10: the machine at its address is b. {choices}
+      b: job 2 (rose) is HELD at stitch 5 of 10: the machine has another job or design loaded. Type retry 2, wind 2 STITCH or cancel 2
+      c: job 3 (rose) is HELD at stitch 3 of 10: the machine didn't sew its last batch. Type retry 3, wind 3 STITCH or cancel 3
+      d: job 4 (rose) is HELD at stitch 0 of 10: the spooler's copy of the design is damaged or can't be read. Type retry 4, wind 4 STITCH or cancel 4
+      e: job 5 (rose) is HELD at stitch 4 of 10: the machine didn't wind to stitch 1. Type retry 5, wind 5 STITCH or cancel 5
+      a: not in the list of machines, so job 1 has to wait
+      b: not in the list of machines, so job 2 has to wait
+      c: not in the list of machines, so job 3 has to wait
+      d: not in the list of machines, so job 4 has to wait
+      e: not in the list of machines, so job 5 has to wait
+      a: job 1 (rose) will be checked again at stitch 2 of 10
+      b isn't waiting for blue
+      job 5 can't be wound past stitch 7
+      e: job 5 (rose) is being wound to stitch 7 of 10
 
       """
   })
@@ -336,6 +365,53 @@ test "a reload mends a damaged copy of the same design, even for a job that has 
       "wait\njob 1 (rose) now has the corrected design, with 10 stitches\nrose hasn't changed\n"
     )
     expect read_file("state/job-1.copy") == original
+  })
+}
+
+test "a job that's held for a damaged copy stays held once a reload has mended it" {
+  with_jobs([`"stage":{"held":"damaged_copy"},"is_loaded":true,"sewn":3,"sent":3`], 0, () => {
+    write_file("state/job-1.copy", "thread red\n0 0\n")
+    expect output_of("reload rose\nreload rose\nstatus\n", 0) == """
+      left: job 1 (rose) is HELD at stitch 3 of 10: the spooler's copy of the design is damaged or can't be read. {choices}
+      left: not in the list of machines, so job 1 has to wait
+      job 1 (rose) now has the corrected design, with 10 stitches
+      rose hasn't changed
+      left: job 1 (rose) is HELD at stitch 3 of 10: the spooler's copy of the design is damaged or can't be read. {choices}
+
+      """
+  })
+}
+
+test "a job that has begun keeps its design for good, and one that's being wound only until a hold" {
+  states: [Str] = [
+    "{at_start},\"is_begun\":true",
+    "{at_start},\"is_begun\":false",
+    `"stage":{"winding":0},"is_loaded":true,"sewn":0,"sent":0`,
+    "{at_start},\"replaced\":[\"abc\"]",
+  ]
+  with_jobs(states, 0, machines: ["a", "b", "c", "d"], () => {
+    write_file("designs/rose", corrected)
+    expect output_of("reload rose\nthread b red\nwind 4 0\npause 3\nreload rose\n", 3) == """
+      a: job 1 (rose) is waiting at stitch 0 of 10. Hoop the garment, thread red, and type: thread a red
+      b: job 2 (rose) is waiting at stitch 0 of 10. Hoop the garment, thread red, and type: thread b red
+      c: job 3 (rose) is being wound to stitch 0 of 10
+      d: job 4 (rose) is loading
+      a: not in the list of machines, so job 1 has to wait
+      b: not in the list of machines, so job 2 has to wait
+      c: not in the list of machines, so job 3 has to wait
+      d: not in the list of machines, so job 4 has to wait
+      b: job 2 (rose) is loading
+      job 2 (rose) now has the corrected design, with 12 stitches
+      job 4 (rose) now has the corrected design, with 12 stitches
+      job 1 (rose) has begun, so it keeps its old design
+      job 3 (rose) has begun, so it keeps its old design
+      b isn't waiting for red
+      job 4 has to be paused first
+      c: job 3 (rose) is HELD at stitch 0 of 10: the operator paused it. Type retry 3, wind 3 STITCH or cancel 3
+      job 3 (rose) now has the corrected design, with 12 stitches
+      job 1 (rose) has begun, so it keeps its old design
+
+      """
   })
 }
 

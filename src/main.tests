@@ -94,6 +94,30 @@ test "a mistaken command is explained, and changes nothing" with scenarios {
   })
 }
 
+test "only a whole design in the designs folder is added, and a refusal uses no number"
+    with scenarios {
+  with_designs(() => {
+    write_file("designs/wide", "thread red\n0 32768\nend\n")
+    write_file("designs/bare", "thread red\nthread blue\n0 0\nend\n")
+    write_file("designs/more", "thread red\n0 0\nend\n1 1\n")
+    write_file("designs/half", "thread red\n0 0\n")
+    write_file("designs/edge", "thread red\n-32768 32767\nend\n# done\n")
+    write_file("outside", "thread red\n0 0\nend\n")
+    commands = "add wide\nadd bare\nadd more\nadd half\nadd ../outside\nadd edge\n"
+    expect answer_to(commands, exit_code: 3) == """
+      can't add wide: line 2: a coordinate has to be from -32768 to 32767
+      can't add bare: line 2: expected a stitch
+      can't add more: line 4: nothing may follow `end`
+      can't add half: line 2: there's no `end` line, so the file may be incomplete
+      can't add ../outside: it isn't in the designs folder
+      job 1 (edge) is queued, with 1 stitch
+
+      """
+    expect answer_to("cancel 1\n\nstatus\nadd edge\nquit\ncancel 9\n")
+      == "job 1 is canceled\nthere are no jobs\njob 2 (edge) is queued, with 1 stitch\n"
+  })
+}
+
 test "a design may start with a byte-order mark" with scenarios {
   with_designs(() => {
     write_file("designs/rose", "\u{feff}thread red\r\n0 0\r\n1 1\r\nthread blue\r\n2 2\r\nend\r\n")
@@ -190,5 +214,16 @@ test "a list of machines that makes no sense is refused" with scenarios {
       result = run_command("{spooler} --machines {file}")
       expect result.exit_code == 2 and result.stderr.contains(file)
     }
+  })
+}
+
+test "two machines of one name, or a batch of no stitches, stop a start before any command"
+    with scenarios {
+  with_designs(() => {
+    machine = `{"name": "left", "host": "127.0.0.1", "port": 7001}`
+    write_file("machines.json", "\{\"machines\": [{machine}, {machine.replace("7001", "7002")}]}")
+    (option, word) = each(("--machines machines.json", "same"), ("--batch 0", "batch"))
+    result = run_command("{spooler} {option}", input: "add rose\n")
+    expect result.exit_code == 2 and result.stdout == "" and result.stderr.contains(word)
   })
 }

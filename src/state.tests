@@ -3,7 +3,7 @@ import json
 import server/scenarios { CommandResult, main_host, power_loss, read_file, run_command, write_file }
 import ./main
 import ./protocol { JobId }
-import ./saved_forms { three_stitches }
+import ./saved_forms { ten_stitches, three_stitches }
 
 with scenarios
 
@@ -82,6 +82,7 @@ test "every kind of jobs.json that has been saved so far opens, and nothing in i
       held(`"unreachable"`),
       held(`"paused"`),
       held(`{"wind_refused":0}`),
+      `"stage":{"held":{"other_stitch":1}},"is_loaded":true,"sewn":0,"sent":0`,
       winding,
       reloaded,
       begun,
@@ -132,6 +133,14 @@ test "jobs.json is refused if any part that's always written is left out or null
         expect refusal().starts_with("spooler: jobs.json is damaged: ")
       }
     }
+  })
+}
+
+test "a saved batch is refused if it crosses a thread change" {
+  with_state_files(["job-1.copy"], () => {
+    state = `"stage":"active","is_loaded":true,"sewn":3,"sent":7,"confirmed_at":0`
+    write_file("state/jobs.json", ten_stitches.jobs_json([state], queued: 0))
+    expect refusal().starts_with("spooler: jobs.json is damaged: ")
   })
 }
 
