@@ -1,11 +1,11 @@
 // The connection to one machine. Each machine has a task of its own, which sends one request at a
 // time and waits for its answer.
-import backoff
 import json { Json }
 import net
 import streams
 import tasks
 import ./design { Design, Stitch, Word }
+import ./failure_run { FailureRun }
 import ./job { BatchSize, Status }
 import ./protocol { Checkpoint, Report, Request }
 import ./screen { say }
@@ -15,12 +15,6 @@ import ./store { Saved, Store }
 
 // How often a machine that has nothing to do is asked for a report.
 const poll_interval = 10s
-const first_retry_delay = 1s
-const max_retry_delay = 1m
-
-// After this many failures in a row the job is held, so that a machine that comes back hours later
-// doesn't start sewing with nobody beside it. The machine is still retried.
-const max_failures = 8
 const max_report_bytes = 1024
 
 pub data Machine is Json { name: Word, host: net.Host, port: net.Port }
@@ -35,9 +29,7 @@ type Link {
   pace: Pace,
   // The design that the last batch or wind came from.
   design: Design? = none,
-  failures: Int = 0,
-  // Whether the machine has answered since its last failure.
-  has_answered: Bool = false,
+  failures: FailureRun = FailureRun.new(),
 }
 
 // Feeds the machine until the spooler shuts down, and fails only if progress can't be saved.
@@ -61,18 +53,9 @@ fn Link.back_off(edit self, reason: Str) {
   }
 
   name = @machine.name
-  @failures += 1
-  @has_answered = false
-  delay = backoff.delay_after(@failures, first_retry_delay, max_retry_delay)
-
-  // Reporting every failure of a machine that's switched off would bury the other machines' news.
-  if @failures < max_failures {
-    say("{name}: {reason}; trying again in {delay}")
-  } else if @failures == max_failures {
-    say("{name}: {reason}; trying again every {delay}")
-  }
-
-  if @failures >= max_failures {
+  @failures.note_failure()
+  if @failures.retry_notice() is some(notice) { say("{name}: {reason}; {notice}") }
+  if @failures.should_hold_job() {
     @store.change((edit shop) => if shop.job_on(name)?.order.id is some(id) {
       shop.hold(id, :unreachable)
     })
@@ -80,7 +63,7 @@ fn Link.back_off(edit self, reason: Str) {
 
   // If the operator ends a hold, they needn't wait for the delay. A pause may begin one during it.
   var was_held = false
-  _ = store.changed.wait_until(delay, () => {
+  _ = store.changed.wait_until(@failures.retry_delay(), () => {
     is_held = Saved.is_held(name)
     was_held = was_held or is_held
     was_held and not is_held
@@ -155,15 +138,13 @@ fn Link.connect_and_feed(edit self) {
     report = @ask(connection, edit lines, request, line) catch dropped {
       // Any `status` but the first follows a wait, in which the machine is free to hang up.
       if is_new_connection or request is not :status or not dropped.is_closed { fail dropped }
-      @failures = 0
+      @failures.note_quiet_close()
       return
     }
 
     is_new_connection = false
     is_expected_machine = report.machine == @machine.name
-    if not @has_answered and is_expected_machine and @failures > 0 {
-      say("{@machine.name}: answering again")
-    }
+    if is_expected_machine and @failures.is_silent() { say("{@machine.name}: answering again") }
 
     (next, has_moved, is_new_hold) = @store.change((edit shop) => {
       (sewn, was_held) = (shop.sewn_on(@machine.name), shop.is_held(@machine.name))
@@ -178,10 +159,7 @@ fn Link.connect_and_feed(edit self) {
       fail Dropped { reason: "the machine at its address is {report.machine}" }
     }
 
-    // A first answer that moves nothing isn't enough, since a machine may give that and then go
-    // silent every time.
-    if has_moved or @has_answered { @failures = 0 }
-    @has_answered = true
+    @failures.note_answer(has_moved)
 
     // That may have been an earlier request's answer, and then so would each one after it.
     if is_new_hold { return }
