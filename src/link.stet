@@ -20,8 +20,21 @@ const max_report_bytes = 1024
 pub data Machine is Json { name: Word, host: net.Host, port: net.Port }
 pub data Pace { batch_size: BatchSize, timeout: Duration }
 
-// Why a connection was given up. `is_closed` means that the machine closed or reset it.
+// How a connection failed. `is_closed` means that the machine closed or reset it.
 type Dropped { reason: Text, is_closed: Bool = false }
+
+// Why a connection was given up.
+type Ending =
+  | shutdown
+  // The machine hung up while there was nothing to send it, as it's free to.
+  | closed_while_quiet
+  // The machine's answer held its job. It may have been an earlier request's answer, and then so
+  // would each one after it on this connection.
+  | maybe_out_of_step
+  | failed(reason: Text)
+
+// What came of a report. `has_moved` means that the checkpoint went forward.
+type Outcome { next: Request?, has_moved: Bool, is_new_hold: Bool }
 
 type Link {
   store: read Store,
@@ -37,9 +50,12 @@ pub fn run(store: Store, machine: Machine, pace: Pace) {
   var link = Link { store, machine, pace }
   shift.until_over(machine.name, () => {
     while not is_shutting_down() {
-      link.connect_and_feed() catch Dropped { reason, .. } {
-        if is_shutting_down() { return }
-        link.back_off(reason)
+      ending = link.connect_and_feed() catch Dropped { reason, .. } { Ending.failed(reason) }
+      match ending {
+        :shutdown => return
+        :closed_while_quiet => link.failures.note_quiet_close()
+        :maybe_out_of_step => {}  // This is no failure, so the next connection follows at once.
+        :failed(reason) => if not is_shutting_down() { link.back_off(reason) }
       }
     }
   })
@@ -80,8 +96,8 @@ spec fn is_last_report_saved() -> Bool {
       or (last Saved.get returned was and was == now))
 }
 
-// Returns at a shutdown, or to have the connection replaced without counting a failure.
-fn Link.connect_and_feed(edit self) {
+// Sends requests on one connection until it has to be given up.
+fn Link.connect_and_feed(edit self) -> Ending {
   claim before net.connect(host, port) {
     host == (old @machine).host and port == (old @machine).port
   }
@@ -126,7 +142,7 @@ fn Link.connect_and_feed(edit self) {
   connection = net.connect(@machine.host, @machine.port) catch e { fail Dropped { reason: "{e}" } }
 
   var lines = streams.LineReader.new_fail_fast(max_report_bytes)
-  var request = Request.status, is_new_connection = true
+  var request = Request.status, is_first_request = true
   while not is_shutting_down() {
     invariant request is :status or is_last_report_saved()
 
@@ -136,41 +152,56 @@ fn Link.connect_and_feed(edit self) {
     }
 
     report = @ask(connection, edit lines, request, line) catch dropped {
-      // Any `status` but the first follows a wait, in which the machine is free to hang up.
-      if is_new_connection or request is not :status or not dropped.is_closed { fail dropped }
-      @failures.note_quiet_close()
-      return
+      was_quiet = request is :status and not is_first_request
+      if was_quiet and dropped.is_closed { return :closed_while_quiet }
+      fail dropped
     }
 
-    is_new_connection = false
-    is_expected_machine = report.machine == @machine.name
-    if is_expected_machine and @failures.is_silent() { say("{@machine.name}: answering again") }
-
-    (next, has_moved, is_new_hold) = @store.change((edit shop) => {
-      (sewn, was_held) = (shop.sewn_on(@machine.name), shop.is_held(@machine.name))
-
-      // A batch that will never be sent mustn't be saved as outstanding.
-      batch_size: BatchSize? = if Shift.is_over() { none } else { @pace.batch_size }
-      answer = shop.hear(@machine.name, report, request, batch_size)
-      (answer, shop.sewn_on(@machine.name) > sewn, shop.is_held(@machine.name) and not was_held)
-    })
-
-    if not is_expected_machine {
-      fail Dropped { reason: "the machine at its address is {report.machine}" }
-    }
-
-    @failures.note_answer(has_moved)
-
-    // That may have been an earlier request's answer, and then so would each one after it.
-    if is_new_hold { return }
+    is_first_request = false
+    outcome = @take_report(report, request)
+    if outcome.is_new_hold { return :maybe_out_of_step }
 
     // After a wait, the machine is asked where it is before it's sent anything.
-    if next is none and not Shift.is_over() {
-      _ = store.changed.wait_until(poll_interval, () => Saved.has_work_for(@machine.name))
-    }
-
-    request = next else :status
+    if outcome.next is none { @wait_for_work() }
+    request = outcome.next else :status
   }
+
+  :shutdown
+}
+
+// Another machine's report is saved too, since it holds the job, but it counts as a failure.
+fn Link.take_report(edit self, report: Report, asked: Request) -> Outcome {
+  if report.machine != @machine.name {
+    _ = @save_report(report, asked)
+    fail Dropped { reason: "the machine at its address is {report.machine}" }
+  }
+
+  if @failures.is_silent() { say("{@machine.name}: answering again") }
+  outcome = @save_report(report, asked)
+  @failures.note_answer(outcome.has_moved)
+  outcome
+}
+
+fn Link.save_report(self, report: Report, asked: Request) -> Outcome {
+  name = @machine.name
+  @store.change((edit shop) => {
+    (sewn, was_held) = (shop.sewn_on(name), shop.is_held(name))
+
+    // A batch that will never be sent mustn't be saved as outstanding.
+    batch_size: BatchSize? = if Shift.is_over() { none } else { @pace.batch_size }
+    next = shop.hear(name, report, asked, batch_size)
+    Outcome {
+      next,
+      has_moved: shop.sewn_on(name) > sewn,
+      is_new_hold: shop.is_held(name) and not was_held,
+    }
+  })
+}
+
+// Waits until a report would move something on, or the next poll is due.
+fn Link.wait_for_work(self) {
+  if Shift.is_over() { return }
+  _ = store.changed.wait_until(poll_interval, () => Saved.has_work_for(@machine.name))
 }
 
 fn Link.ask(
