@@ -86,8 +86,11 @@ fn Link.back_off(edit self, reason: Str) {
   })
 }
 
-// This yields, since a signal or a `quit` isn't noticed until other tasks have run.
-fn is_shutting_down() -> Bool { not tasks.yield_now() or Shift.is_over() }
+// Whether a signal or a `quit` has come. Both have to be looked for, since a signal cancels this
+// task, but a `quit` leaves it running if it has a batch out. This yields, since neither is noticed
+// until other tasks have run. `Shift.has_quit` is asked by itself in the two places where a signal
+// needs no check.
+fn is_shutting_down() -> Bool { not tasks.yield_now() or Shift.has_quit() }
 
 // A report that changed nothing needs no save.
 spec fn is_last_report_saved() -> Bool {
@@ -105,8 +108,8 @@ fn Link.connect_and_feed(edit self) -> Ending {
   // The shop is told just what this machine was asked and what it answered, and only once.
   claim before Shop.hear(_, machine, report, asked, batch_size) {
     machine == (old @machine).name
-      and last Shift.is_over returned is_over
-      and (if is_over { batch_size is none } else { batch_size == (old @pace).batch_size })
+      and last Shift.has_quit returned has_quit
+      and (if has_quit { batch_size is none } else { batch_size == (old @pace).batch_size })
       and last Link.ask returned answer
       and answer == report
       and last Link.line_for(_, request) returned some(_)
@@ -187,8 +190,9 @@ fn Link.save_report(self, report: Report, asked: Request) -> Outcome {
   @store.change((edit shop) => {
     (sewn, was_held) = (shop.sewn_on(name), shop.is_held(name))
 
-    // A batch that will never be sent mustn't be saved as outstanding.
-    batch_size: BatchSize? = if Shift.is_over() { none } else { @pace.batch_size }
+    // After a `quit`, a batch would never be sent, so it mustn't be saved as outstanding. A signal
+    // can't be seen from here, since nothing cancels a change.
+    batch_size: BatchSize? = if Shift.has_quit() { none } else { @pace.batch_size }
     next = shop.hear(name, report, asked, batch_size)
     Outcome {
       next,
@@ -200,7 +204,8 @@ fn Link.save_report(self, report: Report, asked: Request) -> Outcome {
 
 // Waits until a report would move something on, or the next poll is due.
 fn Link.wait_for_work(self) {
-  if Shift.is_over() { return }
+  // A signal would cut this wait short, but a `quit` that has waited for a batch wouldn't.
+  if Shift.has_quit() { return }
   _ = store.changed.wait_until(poll_interval, () => Saved.has_work_for(@machine.name))
 }
 
@@ -219,8 +224,13 @@ fn Link.ask(
   timeout = @pace.timeout
   has_answer = tasks.limit_waits(timeout, () => {
     connection.add(line)
-    _batch = if request is :sew(_) { some(Shift.begin_batch(@machine.name)) } else { none }
-    connection.next_line(edit lines)
+
+    // A `quit` waits for the answer to a batch whose whole line has gone out, and for no other.
+    if request is :sew(_) {
+      shift.with_batch_out(@machine.name, () => connection.next_line(edit lines))
+    } else {
+      connection.next_line(edit lines)
+    }
   }) catch e {
     if e.cause is :timed_out { fail Dropped { reason: "no answer in {timeout}" } }
     fail Dropped { reason: "{e}", is_closed: e.cause is :gone }

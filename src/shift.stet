@@ -3,7 +3,7 @@
 import tasks
 import ./screen { say }
 
-pub shared port Shift = State { is_over, end, begin_batch, end_batch, has_batch_out }
+pub shared port Shift = State { has_quit, end, begin_batch, end_batch, has_batch_out }
 
 const ended = tasks.Notify.new()
 
@@ -15,7 +15,7 @@ pub unique type BatchOut { machine: Text } cleanup Shift.end_batch(machine)
 
 pub fn new() -> State { State {} }
 
-fn State.is_over(self) -> Bool { @has_ended }
+fn State.has_quit(self) -> Bool { @has_ended }
 
 fn State.end(edit self) {
   @has_ended = true
@@ -31,11 +31,17 @@ fn State.end_batch(edit self, machine: Str) { @sewing.swap_remove(machine) }
 
 fn State.has_batch_out(self, machine: Str) -> Bool { @sewing.has(machine) }
 
+// Until `wait_for_answer` ends, this machine has a batch out, so a `quit` doesn't cancel its feed.
+pub fn with_batch_out<R: Owned, E>(machine: Str, wait_for_answer: fn() -> R fails E) -> R {
+  _out_until_return = Shift.begin_batch(machine)
+  wait_for_answer()
+}
+
 // Runs `feed`, and cancels it when the shift ends. But if the machine has a batch out by then,
 // `feed` is left to return by itself.
 pub fn until_over<E>(machine: Str, feed: fn() fails E) {
   tasks.cancel_when(feed, () => {
-    if ended.wait_until(forever, () => Shift.is_over()) and Shift.has_batch_out(machine) {
+    if ended.wait_until(forever, () => Shift.has_quit()) and Shift.has_batch_out(machine) {
       say("{machine}: waiting for it to finish its batch")
       _ = tasks.sleep(forever)
     }
