@@ -47,7 +47,7 @@ pub type Job {
   pub readonly order: Order,
   pub readonly machine: Word,
   pub readonly stage: Stage,
-  // Whether the machine has ever acknowledged having this job's design, or one that it replaced.
+  // Whether the job has started. Ask `has_started`, since this is only its name in jobs.json.
   pub readonly is_loaded: Bool,
   // The last checkpoint that the machine acknowledged.
   pub readonly sewn: Size,
@@ -87,7 +87,7 @@ pub type Job {
   claim every method {
     if old @has_begun() { @has_begun() and @order == old @order }
   }
-  claim every method except [hear] { @is_loaded == old @is_loaded }
+  claim every method except [hear] { @has_started() == old @has_started() }
   claim every method except [reload, hear, wind_machine] { @replaced == old @replaced }
   // Only a machine's report moves the checkpoint. The other three are private parts of `hear`.
   claim every method except [hear, move_to, settle, wind_machine] {
@@ -128,6 +128,10 @@ pub fn Job.new(order: Order, machine: Word) -> Job {
   }
 }
 
+// Whether the machine has ever acknowledged having this job's design, or one that it replaced.
+// Nothing need have been sewn.
+pub fn Job.has_started(self) -> Bool { @is_loaded }
+
 // The furthest checkpoint that the job has ever reached.
 pub fn Job.furthest(self) -> Size { @wound_from else @sewn }
 
@@ -156,7 +160,7 @@ pub fn Job.status(self) -> Status {
   claim if result is :needs_thread(color) { is_color_of(@order.outline, @sewn, color) }
 
   // Other claims are worded in terms of the status, so these say what each one means.
-  spec is_under_way = @stage is :active and @is_loaded and @replaced is none
+  spec is_under_way = @stage is :active and @has_started() and @replaced is none
   spec has_stitches_left = @sewn < @order.outline.size
   claim match result {
     :held(reason) => @stage == :held(reason)
@@ -172,7 +176,7 @@ pub fn Job.status(self) -> Status {
     :held(reason) => :held(reason)
     :rechecking => :rechecking
     :winding(stitch) => :winding(stitch)
-    :active if not @is_loaded or @replaced is not none => :loading
+    :active if not @has_started() or @replaced is not none => :loading
     :active if @sewn == @order.outline.size => :finished
     :active if @confirmed_at is none => :needs_thread(color_at(@order.outline, @sewn))
     :active => :sewing
@@ -246,7 +250,7 @@ fn Job.is_yet_to_load(self, report: Report, asked: Request) -> Bool {
 
   was_asked = asked is :load(job, _) and job == @order.id
   has_job = report.checkpoint?.job == @order.id
-  not @is_loaded and report.machine == @machine and not was_asked and not has_job
+  not @has_started() and report.machine == @machine and not was_asked and not has_job
 }
 
 // Whether the job's own machine says that it's at this stitch of exactly this job's design.
@@ -353,19 +357,19 @@ pub fn Job.hear(edit self, report: Report, asked: Request, batch_size: BatchSize
     and old @stage is :active | :rechecking
     and asked != :load((old @order).id, (old @order).outline.digest)
   claim if needs_correcting { result is some(:load(_, _)) and @status() is :loading }
-  claim if old @is_loaded and not is_winding and not agrees and not needs_correcting {
+  claim if old @has_started() and not is_winding and not agrees and not needs_correcting {
     @stage is :held(_) and @sewn == old @sewn
   }
 
-  claim if old @is_loaded {
-    @is_loaded and (result is not some(:load(_, _)) or needs_correcting)
+  claim if old @has_started() {
+    @has_started() and (result is not some(:load(_, _)) or needs_correcting)
   }
 
   claim if @stage is :held(_) { result is none }
   claim if old @stage is :held(_) and report.machine != @machine { self == old self }
 
   // Before that, it's only let off if it can still be asked to load the design.
-  claim if not agrees { @is_loaded == old @is_loaded }
+  claim if not agrees { @has_started() == old @has_started() }
   claim if not is_winding and not agrees { @stage is :held(_) or result is some(:load(_, _)) }
   claim if result is some(:load(job, digest)) {
     job == @order.id
@@ -379,7 +383,7 @@ pub fn Job.hear(edit self, report: Report, asked: Request, batch_size: BatchSize
   claim @replaced == old @replaced or (@replaced is none and old @is_reported_at(report, 0))
 
   // A machine that answers a batch without having sewn all of it is held.
-  claim if old @is_loaded and not is_winding and asked is :sew(_) and not is_at_batch_end {
+  claim if old @has_started() and not is_winding and asked is :sew(_) and not is_at_batch_end {
     @stage is :held(_) or needs_correcting
   }
 
@@ -400,12 +404,12 @@ pub fn Job.hear(edit self, report: Report, asked: Request, batch_size: BatchSize
 
   // A machine that acknowledges all that it was sent isn't held.
   claim if old @stage is :active | :rechecking and is_at_batch_end {
-    @stage is :active and @is_loaded and @sewn == old @sent
+    @stage is :active and @has_started() and @sewn == old @sent
   }
 
   // Nor is one that reconnects at its checkpoint, since the batch may never have reached it.
   claim if old @stage is :active | :rechecking and is_at_checkpoint and asked is :status {
-    @stage is :active and @is_loaded and @sewn == old @sewn
+    @stage is :active and @has_started() and @sewn == old @sewn
   }
 
   // A confirmed thread isn't asked for again until the next change, or a hold.
@@ -543,7 +547,9 @@ pub fn Job.hold(edit self, reason: Hold) {
   if reason is not :unreachable | :other_machine(_) | :paused { @sent = @sewn }
 }
 
-pub spec fn Job.can_be_paused(self) -> Bool { @is_loaded and @status() is not :finished | :held(_) }
+pub spec fn Job.can_be_paused(self) -> Bool {
+  @has_started() and @status() is not :finished | :held(_)
+}
 
 // Returns none once the job is paused.
 pub fn Job.pause(edit self) -> Obstacle? {
@@ -556,14 +562,14 @@ pub fn Job.pause(edit self) -> Obstacle? {
     }
 
   if @status() is :finished { return :finished }
-  if not @is_loaded { return :not_started }
+  if not @has_started() { return :not_started }
   if @stage is :held(_) { return :already_held }
   @hold(:paused)
   none
 }
 
 pub spec fn Job.can_be_wound_to(self, stitch: Int) -> Bool {
-  @is_loaded
+  @has_started()
     and @status() is :held(_) | :needs_thread(_) | :winding(_)
     and stitch <= @furthest()
     and stitch < @order.outline.size
@@ -582,7 +588,7 @@ pub fn Job.wind(edit self, stitch: Size) -> Obstacle? {
   claim @has_begun() == old @has_begun()
 
   if @status() is :finished { return :finished }
-  if not @is_loaded { return :not_started }
+  if not @has_started() { return :not_started }
   if @status() is :loading | :sewing | :rechecking { return :not_paused }
   highest = min(@furthest(), @order.outline.size - 1)
   if stitch > highest { return :past(highest) }
@@ -610,7 +616,7 @@ pub spec fn Job.is_reloaded_as(self, now: Job, outline: Outline) -> Bool {
   is_unsewn = not @has_begun() and @sent == 0 and @stage is not :winding(_)
   if is_unsewn and @order.outline.digest != outline.digest {
     now.order == Order { ..@order, outline }
-      and (now.machine, now.stage, now.is_loaded) == (@machine, @stage, @is_loaded)
+      and (now.machine, now.stage, now.has_started()) == (@machine, @stage, @has_started())
       and now.replaced is not none
   } else {
     now == self

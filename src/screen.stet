@@ -62,7 +62,7 @@ pub fn show_job(job: Job) {
     :sewing => "is sewing {place}"
     :held(reason) => {
       id = job.order.id
-      choices: Text = if job.is_loaded { "retry {id}, wind {id} STITCH" } else { "retry {id}" }
+      choices: Text = if job.has_started() { "retry {id}, wind {id} STITCH" } else { "retry {id}" }
       "is HELD {place}: {explain(reason)}. Type {choices} or cancel {id}"
     }
     :rechecking => "will be checked again {place}"

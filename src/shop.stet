@@ -227,7 +227,7 @@ pub fn Shop.hear(
       job.machine == machine
         and job.order.id == id
         and job.order.outline.digest == digest
-        and (not job.is_loaded or job.is_reported_in_replaced(report))
+        and (not job.has_started() or job.is_reported_in_replaced(report))
     }
   }
 
@@ -268,7 +268,9 @@ pub fn Shop.hear(
   // Any other checkpoint only moves to where the machine says that it is, and a disagreement is
   // held.
   claim every was in old @jobs {
-    if was.machine == machine and was.is_loaded and was.status() is not :finished | :winding(_) {
+    if was.machine == machine
+        and was.has_started()
+        and was.status() is not :finished | :winding(_) {
       any job in @jobs {
         job.order == was.order
           and if was.is_reported_at(report, was.sent) {

@@ -144,6 +144,14 @@ test "a saved batch is refused if it crosses a thread change" {
   })
 }
 
+test "a refusal names the parts that break a rule as jobs.json has them" {
+  with_two_copies(() => {
+    state = `"stage":{"winding":0},"is_loaded":false,"sewn":0,"sent":0`
+    write_file("state/jobs.json", two_jobs(state))
+    expect refusal().contains(`breaks a rule on "order", "stage", "is_loaded", "sewn"`)
+  })
+}
+
 test "a saved wind is refused if it could skip a stitch, leave the design or keep a thread" {
   with_two_copies(() => {
     state = each(
