@@ -153,10 +153,13 @@ fn reload(store: Store, designs: Path, name: Str) {
 
   // The machines have carried on, so the last of the jobs may have finished by now.
   orders = Saved.get().unfinished(name)
-  begun = orders.filter(order => order.outline.digest != outline.digest)
+
+  // The operator is told that each of these "has begun", even if it's only tied to its old design
+  // by an outstanding batch or a wind.
+  tied = orders.filter(order => order.outline.digest != outline.digest)
   if corrected.is_empty() {
     if orders.is_empty() { fail no_job }
-    if begun.first() is some(order) { fail cannot("reload", name, "job {order.id} has begun") }
+    if tied.first() is some(order) { fail cannot("reload", name, "job {order.id} has begun") }
     say("{name} hasn't changed")
   }
 
@@ -164,7 +167,7 @@ fn reload(store: Store, designs: Path, name: Str) {
     say("job {id} ({name}) now has the corrected design, with {screen.stitch_count(outline)}")
   }
 
-  for order in begun {
+  for order in tied {
     say("job {order.id} ({name}) has begun, so it keeps its old design")
   }
 }

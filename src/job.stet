@@ -61,7 +61,8 @@ pub type Job {
   // The digests of the designs that reloads have replaced, any of which the machine may still have.
   // They're only saved until it acknowledges the corrected one.
   pub readonly replaced: List<Word>?,
-  // True if the job has begun, though no batch has counted. It's only saved while that's so.
+  // True if the job has begun, though no batch has counted. It's only saved while that's the
+  // case, so ask `has_begun`.
   pub readonly is_begun: Bool?,
 }
   claim @sewn <= @sent <= @order.outline.size
@@ -135,15 +136,27 @@ pub fn Job.has_started(self) -> Bool { @is_loaded }
 // The furthest checkpoint that the job has ever reached.
 pub fn Job.furthest(self) -> Size { @wound_from else @sewn }
 
-// Whether the garment has to be taken to have stitches of the job. In an earlier spooler's state, a
-// hold at another stitch may be the only sign of that.
+// Whether the garment has to be taken to have stitches of the job. Once a batch has counted, the
+// furthest checkpoint shows that, and until then `is_begun` does.
 pub fn Job.has_begun(self) -> Bool {
-  @furthest() > 0 or @is_begun == true or @stage is :held(:other_stitch(_))
+  @furthest() > 0 or @is_begun == true or @does_hold_show_begun()
 }
 
 fn Job.mark_begun(edit self) {
   if @furthest() == 0 { @is_begun = true }
 }
+
+// Earlier spoolers didn't save `is_begun`, so in their state this hold may be the only sign.
+fn Job.does_hold_show_begun(self) -> Bool { @stage is :held(:other_stitch(_)) }
+
+// Call this before ending a hold, or the job could stop counting as begun.
+fn Job.remember_what_hold_shows(edit self) {
+  if @does_hold_show_begun() { @mark_begun() }
+}
+
+// Whether a reload has to leave the job alone. This is wider than having begun, and needn't last:
+// an outstanding batch may turn out not to have been sewn, and a wind ends.
+fn Job.is_tied_to_design(self) -> Bool { @has_begun() or @sent > 0 or @stage is :winding(_) }
 
 // Whether the design has this stitch in this color: some change to it comes at or before the
 // stitch, and no other comes between them.
@@ -592,7 +605,7 @@ pub fn Job.wind(edit self, stitch: Size) -> Obstacle? {
   if @status() is :loading | :sewing | :rechecking { return :not_paused }
   highest = min(@furthest(), @order.outline.size - 1)
   if stitch > highest { return :past(highest) }
-  if @has_begun() { @mark_begun() }
+  @remember_what_hold_shows()
   (@stage, @confirmed_at) = (:winding(stitch), none)
   none
 }
@@ -605,7 +618,7 @@ pub fn Job.release(edit self) -> Bool {
   claim @has_begun() == old @has_begun()
 
   if @stage is not :held(_) { return false }
-  if @has_begun() { @mark_begun() }
+  @remember_what_hold_shows()
   @stage = :rechecking
   true
 }
@@ -623,8 +636,8 @@ pub spec fn Job.is_reloaded_as(self, now: Job, outline: Outline) -> Bool {
   }
 }
 
-// Takes the corrected design, unless the job has it already, has begun, or has a batch or a wind
-// under way. A checkpoint means nothing in another design.
+// Takes the corrected design, unless the job has it already, or is tied to the one that it has. A
+// checkpoint means nothing in another design.
 pub fn Job.reload(edit self, outline: Outline) {
   claim (old self).is_reloaded_as(self, outline)
 
@@ -634,8 +647,7 @@ pub fn Job.reload(edit self, outline: Outline) {
       and digests == (old @replaced else []) + [(old @order).outline.digest]
   }
 
-  if @order.outline.digest == outline.digest { return }
-  if @has_begun() or @sent > 0 or @stage is :winding(_) { return }
+  if @order.outline.digest == outline.digest or @is_tied_to_design() { return }
   var replaced = @replaced else List<Word>()
   replaced.push(@order.outline.digest)
   @replaced = replaced

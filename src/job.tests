@@ -349,16 +349,16 @@ test "the corrected design isn't put over stitches that came to light after the 
 test "a job keeps its design from its first batch on, even if it's back at stitch 0" {
   var job = waiting_job()
   expect job.confirm_thread("red") and job.hear(at(0), :status, 3) == sew(0, 3)
-  var begun: List<Job> = [job]
+  var tied: List<Job> = [job]
   expect job.hear(at(2), :status, 3) is none and job.status() == :held(:other_stitch(2))
-  begun.push(job)
+  tied.push(job)
   expect job.wind(0) is none
-  begun.push(job)
+  tied.push(job)
   job = job_being_wound_to(0)
   job.wind_and_answer(0)
-  begun.push(job)
+  tied.push(job)
 
-  for was in begun + [job_in_mid_batch()] {
+  for was in tied + [job_in_mid_batch()] {
     job = copy was
     job.reload(corrected())
     expect job == was

@@ -147,7 +147,8 @@ pub fn Shop.add(edit self, name: Str, outline: Outline) -> JobId {
   id
 }
 
-// Gives this design to the jobs that were added under this name, except those that have begun.
+// Gives this design to the jobs that were added under this name, except those that are tied to the
+// one that they have, because they have begun, have a batch outstanding or are being wound.
 pub fn Shop.reload(edit self, name: Str, outline: Outline) {
   // No job is lost, renumbered or reordered, and only those of this name change.
   claim @next_id == old @next_id and @queue.size == old @queue.size and @jobs.size == old @jobs.size
