@@ -300,9 +300,15 @@ pub spec fn Job.is_wound_by(self, report: Report, asked: Request) -> Bool {
 }
 
 // Takes the machine's answer to `asked`, and returns what to send it next, if anything. This is the
-// only source of batches, so each one directly follows a report that agreed. There's no batch size
-// once the operator has quit, and then no batch.
-pub fn Job.hear(edit self, report: Report, asked: Request, batch_size: BatchSize?) -> Request? {
+// only source of batches, so each one directly follows a report that agreed. Once the operator has
+// quit, a report still counts, but starts no batch.
+pub fn Job.hear(
+  edit self,
+  report: Report,
+  asked: Request,
+  batch_size: BatchSize,
+  has_quit: Bool = false,
+) -> Request? {
   // A batch starts just where this machine says that it is, in exactly this job's design.
   claim if result is some(:sew(batch)) {
     report.machine == @machine
@@ -311,8 +317,8 @@ pub fn Job.hear(edit self, report: Report, asked: Request, batch_size: BatchSize
       and batch.start.digest == @order.outline.digest
       and batch.start.sewn == @sewn
       and batch.to == @sent
-      and batch_size is some(most)
-      and @sewn < @sent <= @sewn + most
+      and not has_quit
+      and @sewn < @sent <= @sewn + batch_size
   }
 
   // The checkpoint stays, moves over the outstanding batch, or moves to the stitch that the
@@ -433,8 +439,7 @@ pub fn Job.hear(edit self, report: Report, asked: Request, batch_size: BatchSize
 
   // A job only waits if it needs the operator or is finished, or the operator has quit.
   claim if result is none {
-    @status() is :needs_thread(_) | :held(_) | :finished
-      or (batch_size is none and @status() is :sewing)
+    @status() is :needs_thread(_) | :held(_) | :finished or (has_quit and @status() is :sewing)
   }
 
   // A job begins just when its machine reports it past stitch 0, in any design that it may have, or
@@ -477,8 +482,8 @@ pub fn Job.hear(edit self, report: Report, asked: Request, batch_size: BatchSize
 
   (@is_loaded, @replaced) = (true, none)
   @move_to(sewn)
-  if @status() is not :sewing { return none }
-  @sent = batch_end(@order.outline, @sewn, try batch_size)
+  if has_quit or @status() is not :sewing { return none }
+  @sent = batch_end(@order.outline, @sewn, batch_size)
   :sew(Batch { start: @checkpoint(), to: @sent })
 }
 

@@ -50,6 +50,13 @@ test "a batch that never arrived is sent again" {
   expect job.hear(at(3), :status, 3) == sew(3, 5)
 }
 
+test "after a quit, a batch's answer counts, but starts no other" {
+  var job = waiting_job()
+  expect job.confirm_thread("red") and job.hear(at(0), :status, 3) == sew(0, 3)
+  expect job.hear(at(3), sew(0, 3), 3, has_quit: true) is none
+  expect (job.status(), job.sewn, job.sent) == (:sewing, 3, 3)
+}
+
 test "a lost acknowledgement doesn't skip the thread change" {
   var job = job_in_mid_batch()
   expect job.hear(at(5), :status, 3) is none

@@ -106,10 +106,11 @@ fn Link.connect_and_feed(edit self) -> Ending {
   }
 
   // The shop is told just what this machine was asked and what it answered, and only once.
-  claim before Shop.hear(_, machine, report, asked, batch_size) {
+  claim before Shop.hear(_, machine, report, asked, batch_size, has_quit) {
     machine == (old @machine).name
-      and last Shift.has_quit returned has_quit
-      and (if has_quit { batch_size is none } else { batch_size == (old @pace).batch_size })
+      and batch_size == (old @pace).batch_size
+      and last Shift.has_quit returned latest
+      and latest == has_quit
       and last Link.ask returned answer
       and answer == report
       and last Link.line_for(_, request) returned some(_)
@@ -192,8 +193,7 @@ fn Link.save_report(self, report: Report, asked: Request) -> Outcome {
 
     // After a `quit`, a batch would never be sent, so it mustn't be saved as outstanding. A signal
     // can't be seen from here, since nothing cancels a change.
-    batch_size: BatchSize? = if Shift.has_quit() { none } else { @pace.batch_size }
-    next = shop.hear(name, report, asked, batch_size)
+    next = shop.hear(name, report, asked, @pace.batch_size, has_quit: Shift.has_quit())
     Outcome {
       next,
       has_moved: shop.sewn_on(name) > sewn,

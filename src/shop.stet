@@ -202,7 +202,8 @@ pub fn Shop.hear(
   machine: Word,
   report: Report,
   asked: Request,
-  batch_size: BatchSize?,
+  batch_size: BatchSize,
+  has_quit: Bool = false,
 ) -> Request? {
   // A batch is for this machine's own job, from where it says it is, and in a confirmed thread.
   claim if result is some(:sew(batch)) {
@@ -330,7 +331,7 @@ pub fn Shop.hear(
   claim every job in @jobs {
     if job.machine == machine and result is none {
       job.status() is :needs_thread(_) | :held(_) | :finished
-        or (batch_size is none and job.status() is :sewing)
+        or (has_quit and job.status() is :sewing)
     }
   }
 
@@ -345,7 +346,7 @@ pub fn Shop.hear(
   }
 
   at = try @find_job_on(machine)
-  @jobs[at].hear(report, asked, batch_size)
+  @jobs[at].hear(report, asked, batch_size, has_quit)
 }
 
 // Whether the two shops are the same, but for the state of the jobs on machines.
