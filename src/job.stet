@@ -1,6 +1,7 @@
 // One job on one machine: what it may be sent next, and when it has to wait for the operator.
 import json { Json }
 import ./design { Outline, Word }
+import ./hearing { JobHearing }
 import ./protocol { Batch, Checkpoint, JobId, Report, Request }
 
 pub type BatchSize = Int where it >= 1
@@ -22,7 +23,7 @@ pub type Hold =
 
 // A job is `rechecking` from when the operator releases it until its machine next reports. It's
 // `winding` from when they name a stitch until its machine acknowledges that.
-type Stage = active | held(Hold) | rechecking | winding(Size)
+pub type Stage = active | held(Hold) | rechecking | winding(Size)
 
 pub type Status =
   | loading
@@ -309,6 +310,22 @@ pub fn Job.hear(
   batch_size: BatchSize,
   has_quit: Bool = false,
 ) -> Request? {
+  // src/hearing/ has these rules in full, with a file for each topic.
+  spec heard = JobHearing { was: old self, report, asked, batch_size, has_quit }
+
+  // Winds
+  claim heard.wind_is_sent_just_when_due(result)
+  claim heard.wind_is_to_named_stitch(self, result)
+  claim heard.answer_completes_wind(self)
+  claim heard.other_report_holds_wind(self, result)
+
+  // Loads
+  claim heard.load_is_of_own_design(self, result)
+  claim heard.only_agreement_starts_job(self)
+  claim heard.started_job_is_not_loaded_again(self, result)
+  claim heard.correction_is_loaded(self, result)
+  claim heard.correction_is_awaited(self)
+
   // A batch starts just where this machine says that it is, in exactly this job's design.
   claim if result is some(:sew(batch)) {
     report.machine == @machine
@@ -321,16 +338,12 @@ pub fn Job.hear(
       and @sewn < @sent <= @sewn + batch_size
   }
 
-  // The checkpoint stays, moves over the outstanding batch, or moves to the stitch that the
-  // operator last named, once the machine has answered the request for that from there.
+  // Unless a wind is completed, the checkpoint stays, or moves over the outstanding batch.
   spec is_winding = old @stage is :winding(_)
-  spec answers_wind = old @is_wind_for_it(asked)
   spec completes_wind = old @is_wound_by(report, asked)
   spec is_at_checkpoint = old @is_reported_at(report, @sewn)
   spec is_at_batch_end = old @is_reported_at(report, @sent)
-  claim if completes_wind {
-    old @stage == :winding(@sewn) and @sent == @sewn and @status() is :needs_thread(_)
-  } else {
+  claim if not completes_wind {
     @sewn == if is_at_batch_end { old @sent } else { old @sewn }
   }
 
@@ -340,27 +353,6 @@ pub fn Job.hear(
   // batch that began on old ground.
   claim @sewn <= old @furthest() or (@sewn == old @sent and is_at_batch_end)
 
-  // A wind is only asked for if the operator wants it, with no batch outstanding, and it never
-  // replaces another job or design, except an unsewn one that a reload has replaced.
-  spec is_in_replaced = old @is_reported_in_replaced(report)
-  spec can_be_wound = report.machine == old @machine
-    and (report.checkpoint is none
-      or is_in_replaced
-      or (report.checkpoint is some(at) and old @is_reported_at(report, at.sewn)))
-  claim (result is some(:wind(_))) == (is_winding and can_be_wound and not answers_wind)
-  claim if result is some(:wind(to)) { @is_wind_for_it(:wind(to)) and @sent == @sewn }
-
-  // Any other report holds a job that's being wound.
-  claim if is_winding and not completes_wind and result is not some(:wind(_)) {
-    result is none and match @stage {
-      :held(:other_machine(name)) => name == report.machine and name != @machine
-      :held(:wind_refused(stitch)) =>
-        report.machine == @machine and answers_wind and old @stage == :winding(stitch)
-      :held(:other_design) => report.machine == @machine and not answers_wind
-      else => false
-    }
-  }
-
   // No stitch is sent in the wrong thread.
   claim if result is some(:sew(batch)) {
     old @confirmed_at is some(at)
@@ -368,38 +360,20 @@ pub fn Job.hear(
       and every change in @order.outline.changes { not (at < change.at < batch.to) }
   }
 
-  // Once the design is loaded, any other report holds a job that isn't being wound, and it's never
-  // loaded over. The exception is a corrected design, which is loaded over the one that it
-  // replaced.
+  // Once the job has started, any other report holds it, unless it's being wound or corrected.
   spec agrees = is_at_checkpoint or is_at_batch_end
-  spec needs_correcting = is_in_replaced
+  spec needs_correcting = old @is_reported_in_replaced(report)
     and old @stage is :active | :rechecking
     and asked != :load((old @order).id, (old @order).outline.digest)
-  claim if needs_correcting { result is some(:load(_, _)) and @status() is :loading }
   claim if old @has_started() and not is_winding and not agrees and not needs_correcting {
     @stage is :held(_) and @sewn == old @sewn
-  }
-
-  claim if old @has_started() {
-    @has_started() and (result is not some(:load(_, _)) or needs_correcting)
   }
 
   claim if @stage is :held(_) { result is none }
   claim if old @stage is :held(_) and report.machine != @machine { self == old self }
 
   // Before that, it's only let off if it can still be asked to load the design.
-  claim if not agrees { @has_started() == old @has_started() }
   claim if not is_winding and not agrees { @stage is :held(_) or result is some(:load(_, _)) }
-  claim if result is some(:load(job, digest)) {
-    job == @order.id
-      and digest == @order.outline.digest
-      and report.machine == @machine
-      and (needs_correcting
-        or (report.checkpoint?.job != job and not (asked is :load(earlier, _) and earlier == job)))
-  }
-
-  // A reloaded job waits until its machine has said that it's at stitch 0 of the corrected design.
-  claim @replaced == old @replaced or (@replaced is none and old @is_reported_at(report, 0))
 
   // A machine that answers a batch without having sewn all of it is held.
   claim if old @has_started() and not is_winding and asked is :sew(_) and not is_at_batch_end {

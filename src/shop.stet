@@ -1,6 +1,7 @@
 // The queue, and the jobs that are on machines. This is all that's saved, apart from the designs.
 import json { Json }
 import ./design { Outline, Word }
+import ./hearing { ShopHearing }
 import ./job { BatchSize, Hold, Job, Obstacle, Order, is_color_of }
 import ./protocol { JobId, Report, Request }
 
@@ -205,6 +206,16 @@ pub fn Shop.hear(
   batch_size: BatchSize,
   has_quit: Bool = false,
 ) -> Request? {
+  // src/hearing/ has these rules in full, with a file for each topic.
+  spec heard = ShopHearing { was: old self, machine, report, asked, has_quit }
+
+  // Winds
+  claim heard.wind_is_for_own_job(self, result)
+  claim heard.only_answer_completes_wind(self, result)
+
+  // Loads
+  claim heard.load_is_for_own_job(self, result)
+
   // A batch is for this machine's own job, from where it says it is, and in a confirmed thread.
   claim if result is some(:sew(batch)) {
     report.machine == machine and report.checkpoint == batch.start and any job in old @jobs {
@@ -221,39 +232,6 @@ pub fn Shop.hear(
   claim if result is some(:sew(batch)) {
     any job in @jobs {
       job.order.id == batch.start.job and job.sewn == batch.start.sewn and job.sent == batch.to
-    }
-  }
-
-  claim if result is some(:load(id, digest)) {
-    report.machine == machine and any job in @jobs {
-      job.machine == machine
-        and job.order.id == id
-        and job.order.outline.digest == digest
-        and (not job.has_started() or job.is_reported_in_replaced(report))
-    }
-  }
-
-  // A wind is for this machine's own job, and is only asked for with no batch outstanding.
-  claim if result is some(:wind(to)) {
-    report.machine == machine and any job in @jobs {
-      job.machine == machine and job.is_wind_for_it(:wind(to)) and job.sent == job.sewn
-    }
-  }
-
-  // Only the answer to that request completes the wind. Until then, only a batch moves the
-  // checkpoint, and the job is either asked to wind or held.
-  claim every was in old @jobs {
-    if was.machine == machine and was.status() is :winding(stitch) {
-      any job in @jobs {
-        job.order == was.order
-          and if was.is_wound_by(report, asked) {
-            job.sewn == stitch and job.status() is :needs_thread(_)
-          } else {
-            job.sewn == (if was.is_reported_at(report, was.sent) { was.sent } else { was.sewn })
-              and (job.status() is :held(_)
-                or (result is some(:wind(_)) and not was.is_wind_for_it(asked)))
-          }
-      }
     }
   }
 
