@@ -313,6 +313,15 @@ pub fn Job.hear(
   // src/hearing/ has these rules in full, with a file for each topic.
   spec heard = JobHearing { was: old self, report, asked, batch_size, has_quit }
 
+  // Batches
+  claim heard.batch_starts_at_report(self, result)
+  claim heard.batch_is_in_confirmed_thread(self, result)
+  claim heard.thread_stays_confirmed(self)
+  claim heard.only_batch_counts_as_sent(self, result)
+  claim heard.batch_counts_at_its_end(self)
+  claim heard.skips_no_stitch(self)
+  claim heard.settles_batch(self, result)
+
   // Winds
   claim heard.wind_is_sent_just_when_due(result)
   claim heard.wind_is_to_named_stitch(self, result)
@@ -326,41 +335,10 @@ pub fn Job.hear(
   claim heard.correction_is_loaded(self, result)
   claim heard.correction_is_awaited(self)
 
-  // A batch starts just where this machine says that it is, in exactly this job's design.
-  claim if result is some(:sew(batch)) {
-    report.machine == @machine
-      and report.checkpoint == batch.start
-      and batch.start.job == @order.id
-      and batch.start.digest == @order.outline.digest
-      and batch.start.sewn == @sewn
-      and batch.to == @sent
-      and not has_quit
-      and @sewn < @sent <= @sewn + batch_size
-  }
-
-  // Unless a wind is completed, the checkpoint stays, or moves over the outstanding batch.
+  // Once the job has started, any other report holds it, unless it's being wound or corrected.
   spec is_winding = old @stage is :winding(_)
-  spec completes_wind = old @is_wound_by(report, asked)
   spec is_at_checkpoint = old @is_reported_at(report, @sewn)
   spec is_at_batch_end = old @is_reported_at(report, @sent)
-  claim if not completes_wind {
-    @sewn == if is_at_batch_end { old @sent } else { old @sewn }
-  }
-
-  claim @sent <= old @sent or result is some(:sew(_)) or completes_wind
-
-  // No stitch is skipped: the job only reaches new ground when its machine says that it has sewn a
-  // batch that began on old ground.
-  claim @sewn <= old @furthest() or (@sewn == old @sent and is_at_batch_end)
-
-  // No stitch is sent in the wrong thread.
-  claim if result is some(:sew(batch)) {
-    old @confirmed_at is some(at)
-      and at <= batch.start.sewn
-      and every change in @order.outline.changes { not (at < change.at < batch.to) }
-  }
-
-  // Once the job has started, any other report holds it, unless it's being wound or corrected.
   spec agrees = is_at_checkpoint or is_at_batch_end
   spec needs_correcting = old @is_reported_in_replaced(report)
     and old @stage is :active | :rechecking
@@ -391,10 +369,6 @@ pub fn Job.hear(
       }
   }
 
-  // Held or not, the machine's first word on a batch is final, so moving the machine afterward
-  // can neither skip that batch nor have it sewn again.
-  claim if report.machine == @machine and result is none { @sent == @sewn }
-
   // A machine that acknowledges all that it was sent isn't held.
   claim if old @stage is :active | :rechecking and is_at_batch_end {
     @stage is :active and @has_started() and @sewn == old @sent
@@ -403,12 +377,6 @@ pub fn Job.hear(
   // Nor is one that reconnects at its checkpoint, since the batch may never have reached it.
   claim if old @stage is :active | :rechecking and is_at_checkpoint and asked is :status {
     @stage is :active and @has_started() and @sewn == old @sewn
-  }
-
-  // A confirmed thread isn't asked for again until the next change, or a hold.
-  claim if @stage is :active
-      and every change in @order.outline.changes { not (old @sewn < change.at <= @sewn) } {
-    @confirmed_at == old @confirmed_at
   }
 
   // A job only waits if it needs the operator or is finished, or the operator has quit.

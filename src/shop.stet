@@ -209,41 +209,18 @@ pub fn Shop.hear(
   // src/hearing/ has these rules in full, with a file for each topic.
   spec heard = ShopHearing { was: old self, machine, report, asked, has_quit }
 
+  // Batches
+  claim heard.batch_is_for_own_job(result)
+  claim heard.batch_is_recorded(self, result)
+  claim heard.skips_no_stitch(self)
+  claim heard.settles_batch(self, result)
+
   // Winds
   claim heard.wind_is_for_own_job(self, result)
   claim heard.only_answer_completes_wind(self, result)
 
   // Loads
   claim heard.load_is_for_own_job(self, result)
-
-  // A batch is for this machine's own job, from where it says it is, and in a confirmed thread.
-  claim if result is some(:sew(batch)) {
-    report.machine == machine and report.checkpoint == batch.start and any job in old @jobs {
-      job.machine == machine
-        and job.order.id == batch.start.job
-        and job.order.outline.digest == batch.start.digest
-        and job.status() is not :held(_)
-        and job.confirmed_at is some(at)
-        and every change in job.order.outline.changes { not (at < change.at < batch.to) }
-    }
-  }
-
-  // The shop records each request, so that it's saved before it's sent.
-  claim if result is some(:sew(batch)) {
-    any job in @jobs {
-      job.order.id == batch.start.job and job.sewn == batch.start.sewn and job.sent == batch.to
-    }
-  }
-
-  // No stitch is skipped: a job only passes its furthest checkpoint by an acknowledged batch, and a
-  // new one starts at 0.
-  claim every job in @jobs {
-    job.furthest() == 0 or any was in old @jobs {
-      was.order == job.order
-        and (job.furthest() == was.furthest()
-          or (job.furthest() == was.sent and was.is_reported_at(report, was.sent)))
-    }
-  }
 
   // Any other checkpoint only moves to where the machine says that it is, and a disagreement is
   // held.
@@ -287,13 +264,6 @@ pub fn Shop.hear(
             (job.status() is :held(_)) == (asked is :sew(_))
           }
       }
-    }
-  }
-
-  // Held or not, a machine's report leaves no earlier batch outstanding.
-  claim every job in @jobs {
-    if job.machine == machine and report.machine == machine and result is none {
-      job.sent == job.sewn
     }
   }
 
