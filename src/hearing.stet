@@ -3,7 +3,7 @@
 //
 // A rule is a method of what the call was given. Its `now` is the job or the shop afterward, and
 // its `next` is the request that was returned.
-part hearing/batches, hearing/winds, hearing/loads
+part hearing/batches, hearing/winds, hearing/loads, hearing/holds, hearing/progress
 
 import ./design { Word }
 import ./job { BatchSize, Job }

@@ -335,68 +335,20 @@ pub fn Job.hear(
   claim heard.correction_is_loaded(self, result)
   claim heard.correction_is_awaited(self)
 
-  // Once the job has started, any other report holds it, unless it's being wound or corrected.
-  spec is_winding = old @stage is :winding(_)
-  spec is_at_checkpoint = old @is_reported_at(report, @sewn)
-  spec is_at_batch_end = old @is_reported_at(report, @sent)
-  spec agrees = is_at_checkpoint or is_at_batch_end
-  spec needs_correcting = old @is_reported_in_replaced(report)
-    and old @stage is :active | :rechecking
-    and asked != :load((old @order).id, (old @order).outline.digest)
-  claim if old @has_started() and not is_winding and not agrees and not needs_correcting {
-    @stage is :held(_) and @sewn == old @sewn
-  }
+  // Holds
+  claim heard.disagreement_holds_started_job(self)
+  claim heard.disagreement_holds_or_loads(self, result)
+  claim heard.unsewn_batch_holds_job(self)
+  claim heard.batch_end_is_not_held(self)
+  claim heard.reconnection_is_not_held(self)
+  claim heard.own_disagreement_drops_batch(self)
+  claim heard.held_job_is_sent_nothing(self, result)
+  claim heard.held_job_ignores_other_machine(self)
 
-  claim if @stage is :held(_) { result is none }
-  claim if old @stage is :held(_) and report.machine != @machine { self == old self }
-
-  // Before that, it's only let off if it can still be asked to load the design.
-  claim if not is_winding and not agrees { @stage is :held(_) or result is some(:load(_, _)) }
-
-  // A machine that answers a batch without having sewn all of it is held.
-  claim if old @has_started() and not is_winding and asked is :sew(_) and not is_at_batch_end {
-    @stage is :held(_) or needs_correcting
-  }
-
-  // Once the job's own machine has disagreed, winding it on to the batch's end won't be accepted.
-  // What another machine says shows nothing about that batch, which may well have been sewn.
-  claim if old @stage is not :held(_) and @stage is :held(_) {
-    @sent
-      == if report.machine == @machine and not (is_winding and is_at_batch_end) {
-        old @sewn
-      } else {
-        old @sent
-      }
-  }
-
-  // A machine that acknowledges all that it was sent isn't held.
-  claim if old @stage is :active | :rechecking and is_at_batch_end {
-    @stage is :active and @has_started() and @sewn == old @sent
-  }
-
-  // Nor is one that reconnects at its checkpoint, since the batch may never have reached it.
-  claim if old @stage is :active | :rechecking and is_at_checkpoint and asked is :status {
-    @stage is :active and @has_started() and @sewn == old @sewn
-  }
-
-  // A job only waits if it needs the operator or is finished, or the operator has quit.
-  claim if result is none {
-    @status() is :needs_thread(_) | :held(_) | :finished or (has_quit and @status() is :sewing)
-  }
-
-  // A job begins just when its machine reports it past stitch 0, in any design that it may have, or
-  // follows a batch with anything but stitch 0 of its design.
-  spec is_at_start = old @is_reported_at(report, 0)
-  spec is_past_start = report.checkpoint is some(at)
-    and at.job == (old @order).id
-    and at.sewn > 0
-    and (at.digest == (old @order).outline.digest or (old @replaced else []).has(at.digest))
-  claim @has_begun()
-    == (old @has_begun()
-      or (report.machine == @machine and (is_past_start or (old @sent > 0 and not is_at_start))))
-
-  // Stitches that were sent are never forgotten, unless their machine says that it sewed none.
-  claim if old @sent > 0 and not is_at_start { @has_begun() or @sent > 0 }
+  // Progress
+  claim heard.never_waits_needlessly(self, result)
+  claim heard.begins_just_when_it_may_be_sewn(self)
+  claim heard.remembers_sent_stitches(self)
 
   if @may_be_sewn_by(report) { @mark_begun() }
 

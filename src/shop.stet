@@ -222,69 +222,15 @@ pub fn Shop.hear(
   // Loads
   claim heard.load_is_for_own_job(self, result)
 
-  // Any other checkpoint only moves to where the machine says that it is, and a disagreement is
-  // held.
-  claim every was in old @jobs {
-    if was.machine == machine
-        and was.has_started()
-        and was.status() is not :finished | :winding(_) {
-      any job in @jobs {
-        job.order == was.order
-          and if was.is_reported_at(report, was.sent) {
-            job.sewn == was.sent and (job.status() is :held(_)) == (was.status() is :held(_))
-          } else {
-            job.sewn == was.sewn
-              and (was.is_reported_at(report, was.sewn)
-                or job.status() is :held(_)
-                or (was.is_reported_in_replaced(report) and result is some(:load(_, _))))
-          }
-      }
-    }
-  }
+  // Holds
+  claim heard.disagreement_holds_started_job(self, result)
+  claim heard.unsewn_batch_holds_job(self)
 
-  // A machine's count rises just when it acknowledges a batch or a wind forward, and never by a
-  // change of job.
-  claim (@sewn_on(machine) > old @sewn_on(machine)) == any was in old @jobs {
-    was.machine == machine
-      and if was.status() is :winding(stitch) and was.is_wound_by(report, asked) {
-        was.sewn < stitch
-      } else {
-        was.sewn < was.sent and was.is_reported_at(report, was.sent)
-      }
-  }
-
-  // What was asked decides whether a machine that hasn't sewn its batch is held, and another
-  // machine's answer says nothing about that batch.
-  claim every was in old @jobs {
-    if was.machine == machine and was.status() is :sewing and was.sewn < was.sent {
-      any job in @jobs {
-        job.order == was.order
-          and (report.machine == machine or job.sent == was.sent)
-          and if was.is_reported_at(report, was.sewn) {
-            (job.status() is :held(_)) == (asked is :sew(_))
-          }
-      }
-    }
-  }
-
-  // A free machine takes the oldest order, and a machine only waits if its job can't go on.
-  spec is_free = old @jobs.all(job => job.machine != machine or job.status() is :finished)
-  claim if is_free and report.machine == machine and (old @queue).size > 0 {
-    @queue == (old @queue)[1..]
-      and @jobs.any(job => job.machine == machine and job.order == (old @queue)[0])
-  } else {
-    @queue == old @queue
-  }
-
-  claim every job in @jobs {
-    if job.machine == machine and result is none {
-      job.status() is :needs_thread(_) | :held(_) | :finished
-        or (has_quit and job.status() is :sewing)
-    }
-  }
-
-  // Nothing that one machine says changes another's job.
-  claim every job in old @jobs { job.machine == machine or @jobs.has(job) }
+  // Progress
+  claim heard.free_machine_takes_oldest_order(self)
+  claim heard.never_waits_needlessly(self, result)
+  claim heard.count_rises_just_with_progress(self)
+  claim heard.leaves_other_jobs_alone(self)
 
   // A finished job stays until now, so that it's saved and shown as finished first.
   if @find_job_on(machine) is some(at) and @jobs[at].status() is :finished { @jobs.remove(at) }
