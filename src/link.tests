@@ -2,7 +2,7 @@
 import server/scenarios { HostProcess, read_file, wait, write_file }
 import ./workshop {
   Floor, Mishap, Workshop, change_machine, sewn, enter, in_workshop, last_line, left, right, rose,
-  start_spooler, thread, tulip, two_machines,
+  start_spooler, thread, tulip,
 }
 
 with scenarios, Floor = Workshop.new()
@@ -63,7 +63,7 @@ fn finish_rose(spooler: HostProcess) {
 
 test "while one machine waits for its thread, the other works through the queue" {
   in_workshop(() => {
-    spooler = start_spooler(two_machines)
+    spooler = start_spooler(machines: 2)
     enter(spooler, "add rose\nadd rose\nadd rose")
     thread(spooler, left, "red")
     for _ in 0..2 {
@@ -355,7 +355,7 @@ test "whenever a job is canceled, no batch follows, and the other machine's job 
   is_left: Bool,
 ) {
   in_workshop(() => {
-    spooler = start_spooler(two_machines.replace("--batch 3", "--batch 1"))
+    spooler = start_spooler(machines: 2, batch: 1)
     enter(spooler, "add rose\nadd rose")
     (canceled, other) = if is_left { (left, right) } else { (right, left) }
     job = Floor.machine(canceled).job else panic("each machine has a job")
@@ -374,7 +374,7 @@ test "whenever a job is canceled, no batch follows, and the other machine's job 
 
 test "a silent machine is retried with growing delays, and its job is then held" {
   in_workshop(() => {
-    spooler = start_spooler("{workshop.one_machine} --timeout 5s")
+    spooler = start_spooler(timeout: 5s)
     start_rose(spooler)
     change_machine(left, machine => machine.ignores = each("", "sew"))
     wait(3m)
@@ -396,7 +396,7 @@ test "a silent machine is retried with growing delays, and its job is then held"
 
 test "a batch that was sewn before a long silence counts, and a retry doesn't wait" {
   in_workshop(() => {
-    spooler = start_spooler("{workshop.one_machine} --timeout 5s")
+    spooler = start_spooler(timeout: 5s)
     start_rose(spooler)
     change_machine(left, machine => machine.mishap = :hangs_up_after)
     wait(3s)
@@ -426,7 +426,7 @@ fn hold_in_mid_batch(spooler: HostProcess, mishap: Mishap) {
 
 test "a held machine that has reported a broken batch can't be wound on past it" {
   in_workshop(() => {
-    spooler = start_spooler("{workshop.one_machine} --timeout 5s")
+    spooler = start_spooler(timeout: 5s)
     hold_in_mid_batch(spooler, each(:hangs_up_before, :stops_after_one_stitch))
     change_machine(left, machine => machine.sewn = 5)
     enter(spooler, "retry 1")
@@ -436,7 +436,7 @@ test "a held machine that has reported a broken batch can't be wound on past it"
 
 test "a held machine that has acknowledged its batch can't be wound back to sew it again" {
   in_workshop(() => {
-    spooler = start_spooler("{workshop.one_machine} --timeout 5s")
+    spooler = start_spooler(timeout: 5s)
     hold_in_mid_batch(spooler, :hangs_up_after)
     expect last_line(spooler).contains("HELD at stitch 5 of 7: the machine stopped answering")
     change_machine(left, machine => machine.sewn = 3)
@@ -452,7 +452,7 @@ test "a held machine that has acknowledged its batch can't be wound back to sew 
 test "a silent machine doesn't stop another, and takes no job" {
   in_workshop(() => {
     change_machine(right, machine => machine.ignores = "")
-    spooler = start_spooler(two_machines)
+    spooler = start_spooler(machines: 2)
     enter(spooler, "add rose\nadd rose")
     thread(spooler, left, "red")
     wait(6s)
@@ -466,7 +466,7 @@ test "a job waits for a machine that has been taken off the list" {
   in_workshop(() => {
     enter(start_spooler(), "add rose")
     scenarios.kill()
-    spooler = start_spooler("--designs designs --state state")
+    spooler = start_spooler(machines: 0)
     expect last_line(spooler) == "left: not in the list of machines, so job 1 has to wait"
   })
 }

@@ -2,7 +2,7 @@
 import server/scenarios { HostProcess, power_loss, set_disk_fault, wait }
 import ./workshop {
   Floor, Workshop, change_machine, enter, in_workshop, last_line, left, right, sewn, start_spooler,
-  thread, two_machines,
+  thread,
 }
 
 with scenarios, Floor = Workshop.new()
@@ -76,7 +76,7 @@ test "a batch whose design is still being read isn't sent after a pause, even wi
 
 test "a retry doesn't wait for the machine's next try, even if the pause came during that delay" {
   in_workshop(() => {
-    spooler = start_spooler("{workshop.one_machine} --timeout 5s")
+    spooler = start_spooler(timeout: 5s)
     enter(spooler, "add rose")
     change_machine(left, machine => machine.ignores = "")
     expect scenarios.becomes_true(2m, () => last_line(spooler).ends_with("trying again in 32s"))
@@ -89,7 +89,7 @@ test "a retry doesn't wait for the machine's next try, even if the pause came du
 test "a pause is refused for a job that's missing, hasn't started or is held" {
   in_workshop(() => {
     change_machine(left, machine => machine.ignores = "load")
-    spooler = start_spooler("{workshop.one_machine} --timeout 5s")
+    spooler = start_spooler(timeout: 5s)
     enter(spooler, "add rose\nadd rose")
     enter(spooler, "pause 1\npause 2\npause 3")
     expect spooler.stdout()
@@ -111,7 +111,7 @@ test "whenever a job is paused, no batch follows, and the other machine's job go
   is_left: Bool,
 ) {
   in_workshop(() => {
-    spooler = start_spooler(two_machines.replace("--batch 3", "--batch 1"))
+    spooler = start_spooler(machines: 2, batch: 1)
     enter(spooler, "add rose\nadd rose")
     (paused, other) = if is_left { (left, right) } else { (right, left) }
     job = Floor.machine(paused).job else panic("each machine has a job")

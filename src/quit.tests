@@ -12,7 +12,7 @@ const waiting = "left: waiting for it to finish its batch\n"
 
 // Leaves the left machine at the start of its second batch, which is stitches 3 to 5.
 fn start_second_batch(mishap: Mishap? = none, ignores: Text? = none) -> HostProcess {
-  spooler = start_spooler("{workshop.one_machine} --timeout 30s")
+  spooler = start_spooler(timeout: 30s)
   enter(spooler, "add rose")
   thread(spooler, left, "red")
   change_machine(left, machine => (machine.mishap, machine.ignores) = (mishap, ignores))
@@ -126,7 +126,7 @@ test "whenever the operator quits, nothing more is sent, and all that was sewn i
   in_workshop(() => {
     // The right machine's batch outlasts the left one's next poll.
     change_machine(right, machine => machine.stitch_time = 7s)
-    spooler = start_spooler(workshop.two_machines)
+    spooler = start_spooler(machines: 2)
     enter(spooler, "add rose\nadd rose")
     if disk_delay > 0 { set_disk_fault(:slow(100ms * disk_delay)) }
     for index in [left, right] { thread(spooler, index, "red") }
@@ -143,7 +143,7 @@ test "whenever the operator quits, nothing more is sent, and all that was sewn i
     set_disk_fault(:ok)
     wait(1m)
 
-    saved = start_spooler("--designs designs --state state").stdout()
+    saved = start_spooler(machines: 0).stdout()
     for index, was in at_quit {
       now = Floor.machine(index)
       expect now.requests == was.requests and now.connections == was.connections

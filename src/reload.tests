@@ -2,7 +2,7 @@
 import server/scenarios { HostProcess, kill, power_loss, set_disk_fault, wait, write_file }
 import ./workshop {
   Floor, Workshop, change_machine, digest_of, enter, in_workshop, last_line, left, right, rose,
-  sewn, start_spooler, thread, tulip, two_machines,
+  sewn, start_spooler, thread, tulip,
 }
 
 with scenarios, Floor = Workshop.new()
@@ -30,7 +30,7 @@ fn sew_corrected(spooler: HostProcess, index: Int, job: Int) {
 
 test "the garment that's being sewn is finished in its old design, and the rest are corrected" {
   in_workshop(() => {
-    var spooler = start_spooler(two_machines)
+    var spooler = start_spooler(machines: 2)
     enter(spooler, "add rose\nadd rose\nadd rose")
     (busy, waiting) = if Floor.machine(left).job == "1" { (left, right) } else { (right, left) }
     thread(spooler, busy, "red")
@@ -42,7 +42,7 @@ test "the garment that's being sewn is finished in its old design, and the rest 
     // After a restart, the old design has to come from the job's copy.
     if each(false, true) {
       power_loss()
-      spooler = start_spooler(two_machines)
+      spooler = start_spooler(machines: 2)
     }
 
     wait(10s)
@@ -57,7 +57,7 @@ test "the garment that's being sewn is finished in its old design, and the rest 
 
 test "a thread that was confirmed for the old design doesn't start the corrected one" {
   in_workshop(() => {
-    var spooler = start_spooler("{workshop.one_machine} --timeout 5s")
+    var spooler = start_spooler(timeout: 5s)
     enter(spooler, "add rose")
     change_machine(left, machine => machine.ignores = "")
     thread(spooler, left, "red")
@@ -74,7 +74,7 @@ test "a thread that was confirmed for the old design doesn't start the corrected
 
 test "a reload while the old design is on its way to the machine is followed by the new one" {
   in_workshop(() => {
-    spooler = start_spooler("{workshop.one_machine} --timeout 5s")
+    spooler = start_spooler(timeout: 5s)
     if each(false, true) {
       change_machine(left, machine => machine.ignores = "load")
       enter(spooler, "add rose")

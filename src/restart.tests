@@ -5,7 +5,7 @@ import server/scenarios {
 }
 import ./workshop {
   Floor, Workshop, change_machine, enter, in_workshop, last_line, left, names, rose_colors, sewn,
-  start_spooler, thread, two_machines,
+  start_spooler, thread,
 }
 
 with scenarios, Floor = Workshop.new()
@@ -53,7 +53,7 @@ test "sending stops at a shutdown, and the next start carries on up to the threa
     expect sewn(1) == stitches
 
     // The batches needn't be the same size as before.
-    second = start_spooler(workshop.one_machine.replace("--batch 3", "--batch 1"))
+    second = start_spooler(batch: 1)
     wait(1m)
     expect sewn(1) == 5 and second.stdout().contains("thread left green")
     thread(second, left, "green")
@@ -99,7 +99,7 @@ test "a shutdown while an acknowledgement is being saved keeps it, and sends no 
     set_disk_fault(:ok)
     wait(1m)
     expect sewn(1) == 3
-    expect start_spooler("--designs designs --state state").stdout().contains("at stitch 3 of 7")
+    expect start_spooler(machines: 0).stdout().contains("at stitch 3 of 7")
   })
 }
 
@@ -135,7 +135,7 @@ test "a saved job whose thread changes aren't its design's is held" {
 
 test "a job that an earlier spooler added with a hidden thread change is held" {
   in_workshop(() => {
-    first = start_spooler("--designs designs --state state")
+    first = start_spooler(machines: 0)
     enter(first, "add rose")
     stop(first, :quit)
     hidden = workshop.rose.replace("thread green", "# leaf\rthread green")
@@ -187,12 +187,12 @@ fn attend(spooler: HostProcess, rounds: Int) {
 
 test "whatever fails, every job is sewn exactly once" {
   in_workshop(() => {
-    first = start_spooler(two_machines)
+    first = start_spooler(machines: 2)
     enter(first, "add rose\nadd tulip\nadd rose")
     simulate(() => attend(first, 6))
     kill()
 
-    second = start_spooler(two_machines)
+    second = start_spooler(machines: 2)
     attend(second, 16)
     enter(second, "status")
     expect last_line(second) == "there are no jobs"
@@ -223,14 +223,14 @@ fn take_step(edit spooler: HostProcess, step: Step, has_refused: Bool = false) {
     :drop(side) => workshop.drop_connection(side)
     :restart(how) => {
       stop(spooler, how, has_refused)
-      spooler = start_spooler(two_machines)
+      spooler = start_spooler(machines: 2)
     }
   }
 }
 
 test "drops and restarts in any order leave every job sewn exactly once" (steps: Steps) {
   in_workshop(() => {
-    var spooler = start_spooler(two_machines)
+    var spooler = start_spooler(machines: 2)
     enter(spooler, "add tulip\nadd rose\nadd rose")
     attend(spooler, 1)
     for step in steps { take_step(edit spooler, step) }
@@ -259,7 +259,7 @@ fn attend_and_wind(spooler: HostProcess, rounds: Int) {
 
 test "whatever fails while jobs are paused and wound, no stitch is skipped or in the wrong thread" {
   in_workshop(() => {
-    first = start_spooler(two_machines)
+    first = start_spooler(machines: 2)
     enter(first, "add rose\nadd tulip")
     attend(first, 3)
     simulate(() => {
@@ -268,7 +268,7 @@ test "whatever fails while jobs are paused and wound, no stitch is skipped or in
     })
 
     kill()
-    second = start_spooler(two_machines)
+    second = start_spooler(machines: 2)
     attend_and_wind(second, 16)
     enter(second, "status")
     expect last_line(second) == "there are no jobs" and sewn(1) == 7 and sewn(2) == 7
@@ -322,7 +322,7 @@ test "pauses, winds, mishaps and restarts in any order leave every job finished 
   rescues: Rescues,
 ) {
   in_workshop(() => {
-    var spooler = start_spooler(two_machines)
+    var spooler = start_spooler(machines: 2)
     enter(spooler, "add tulip\nadd rose")
     attend(spooler, 2)
     for rescue in rescues {
@@ -351,7 +351,7 @@ test "pauses, winds, mishaps and restarts in any order leave every job finished 
 
 test "whatever fails during a reload, each garment is sewn whole in one design" {
   in_workshop(() => {
-    first = start_spooler(two_machines)
+    first = start_spooler(machines: 2)
     enter(first, "add rose\nadd rose\nadd rose")
     thread(first, left, "red")
     write_file("designs/rose", workshop.tulip)
@@ -361,7 +361,7 @@ test "whatever fails during a reload, each garment is sewn whole in one design" 
     })
 
     kill()
-    second = start_spooler(two_machines)
+    second = start_spooler(machines: 2)
     enter(second, "reload rose")
     attend(second, 20)
     expect [1, 2, 3].all(job => sewn(job) == 7)
@@ -376,7 +376,7 @@ test "reloads, drops and restarts in any order leave each garment in the design 
   corrections: Corrections,
 ) {
   in_workshop(() => {
-    var spooler = start_spooler(two_machines)
+    var spooler = start_spooler(machines: 2)
     enter(spooler, "add rose\nadd rose\nadd rose")
     var designs: List<Text> = List.filled(3, workshop.rose)
     for correction in corrections {

@@ -2,7 +2,7 @@
 import server/scenarios { HostProcess, wait, write_file }
 import ./workshop {
   Floor, Mishap, Workshop, change_machine, drop_connection, enter, in_workshop, last_line, left,
-  right, sewn, start_spooler, thread, two_machines,
+  right, sewn, start_spooler, thread,
 }
 
 with scenarios, Floor = Workshop.new()
@@ -41,7 +41,7 @@ test "a machine with nothing to sew is asked for its status every 10 s" {
 
 test "separate failures never add up to a hold, or to a longer delay" {
   in_workshop(() => {
-    spooler = start_spooler("{workshop.one_machine} --timeout 5s")
+    spooler = start_spooler(timeout: 5s)
     enter(spooler, "add rose")
     for count in 1..=12 {
       change_machine(left, machine => machine.ignores = "")
@@ -82,7 +82,7 @@ test "however and whenever a machine closes quiet connections, the operator sees
     )
 
     // The right machine keeps its connection, and is given the same work.
-    spooler = start_spooler(two_machines)
+    spooler = start_spooler(machines: 2)
     wait(4m)
     enter(spooler, "add rose\nadd rose")
     for step in [
@@ -113,7 +113,7 @@ fn lines_about(spooler: HostProcess, index: Int) -> List<Text> {
 test "a closed quiet connection ends a run of failures, and a failure of the new one counts" {
   in_workshop(() => {
     change_machine(left, machine => machine.ignores = "")
-    spooler = start_spooler("{workshop.one_machine} --timeout 2s")
+    spooler = start_spooler(timeout: 2s)
     expect scenarios.becomes_true(1m, () => retry_notices(spooler).size == 3)
     change_machine(left, machine => machine.ignores = none)
     expect scenarios.becomes_true(1m, () => last_line(spooler) == "left: answering again")
@@ -127,7 +127,7 @@ test "a closed quiet connection ends a run of failures, and a failure of the new
 
 test "a job is held at the eighth failure in a row, and later ones aren't printed" {
   in_workshop(() => {
-    spooler = start_spooler("{workshop.one_machine} --timeout 5s")
+    spooler = start_spooler(timeout: 5s)
     enter(spooler, "add rose")
     change_machine(left, machine => machine.ignores = "")
     expect scenarios.becomes_true(2m, () => retry_notices(spooler).size == 7)
@@ -151,7 +151,7 @@ test "a job is held at the eighth failure in a row, and later ones aren't printe
 // The left machine takes 1.2 s over each batch of the banner, and is given 1 s.
 fn start_slow_banner() -> HostProcess {
   change_machine(left, machine => machine.stitch_time = 120ms)
-  spooler = start_spooler(workshop.one_machine.replace("--batch 3", "--batch 10 --timeout 1s"))
+  spooler = start_spooler(batch: 10, timeout: 1s)
   enter(spooler, "add banner")
   spooler
 }
@@ -211,7 +211,7 @@ test "only the failures since the checkpoint last moved count toward a delay or 
 
 test "while one machine goes silent and is held, the other's job goes on" {
   in_workshop(() => {
-    spooler = start_spooler("{two_machines} --timeout 5s")
+    spooler = start_spooler(machines: 2, timeout: 5s)
     enter(spooler, "add rose\nadd rose")
     (silent, healthy) = each((left, right), (right, left))
     change_machine(silent, machine => machine.ignores = "")
@@ -231,7 +231,7 @@ test "by default a batch has 100 stitches, and a machine has a minute to sew it"
   in_workshop(() => {
     write_file("designs/long", "thread red\n{"0 0\n".repeat(150)}end\n")
     change_machine(left, machine => machine.ignores = "sew")
-    spooler = start_spooler(workshop.one_machine.replace(" --batch 3", ""))
+    spooler = start_spooler(batch: none)
     enter(spooler, "add long")
     thread(spooler, left, "red")
     expect Floor.machine(left).requests.last()?.0.count(",") == 100
@@ -245,7 +245,7 @@ test "by default a batch has 100 stitches, and a machine has a minute to sew it"
 test "a shutdown doesn't wait for a silent machine, or for its next retry" {
   in_workshop(() => {
     change_machine(left, machine => machine.ignores = "")
-    spooler = start_spooler("{workshop.one_machine} --timeout 5s")
+    spooler = start_spooler(timeout: 5s)
     wait(each(1s, 40s))
     notices = retry_notices(spooler)
     spooler.type_text("quit\n")

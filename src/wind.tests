@@ -9,7 +9,7 @@ with scenarios, Floor = Workshop.new()
 
 // Leaves job 1 on the left machine, waiting for green at stitch 5.
 fn sew_red() -> HostProcess {
-  spooler = start_spooler("{workshop.one_machine} --timeout 5s")
+  spooler = start_spooler(timeout: 5s)
   enter(spooler, "add rose")
   thread(spooler, left, "red")
   wait(6s)

@@ -204,8 +204,6 @@ fn run_machines() {
 
 const left_json = `{"name": "left", "host": "127.0.0.1", "port": 7000}`
 const right_json = `{"name": "right", "host": "127.0.0.1", "port": 7001}`
-pub const one_machine = "--designs designs --state state --batch 3 --machines one.json"
-pub const two_machines = "--designs designs --state state --batch 3 --machines two.json"
 
 pub fn in_workshop(scene: fn()) {
   one = "\{\"machines\": [{left_json}]}"
@@ -214,13 +212,18 @@ pub fn in_workshop(scene: fn()) {
     ("designs/rose", rose),
     ("designs/tulip", tulip),
     ("designs/banner", banner),
-    ("one.json", one),
-    ("two.json", two),
+    ("machines-1.json", one),
+    ("machines-2.json", two),
   ]
   scenarios.run(main.main, autostart: false, files: files, beside: run_machines, scene)
 }
 
-pub fn start_spooler(arguments: Str = one_machine) -> HostProcess {
+// One machine is the left one. An option that's none is left out, so the spooler's default applies.
+pub fn start_spooler(machines: Int = 1, batch: Int? = 3, timeout: Duration? = none) -> HostProcess {
+  var arguments = "--designs designs --state state"
+  if machines > 0 { arguments.add(" --machines machines-{machines}.json") }
+  if batch is some(size) { arguments.add(" --batch {size}") }
+  if timeout is some(limit) { arguments.add(" --timeout {limit}") }
   process = start_command(arguments)
   wait(500ms)
   process
