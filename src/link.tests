@@ -1,5 +1,6 @@
 // These tests run the real main against the machines in workshop.tests.
 import server/scenarios { HostProcess, read_file, wait, write_file }
+import ./operator { finish_rose, start_rose }
 import ./workshop {
   Floor, Mishap, Workshop, change_machine, sewn, enter, in_workshop, last_line, left, right, rose,
   start_spooler, thread, tulip,
@@ -45,20 +46,6 @@ test "a design with a byte-order mark is sewn like any other, under its whole fi
     finish_rose(spooler)
     expect Floor.machine(left).digest == workshop.digest_of(workshop.marked_rose)
   })
-}
-
-// Leaves job 1 on the left machine, which is partway through the first three stitches.
-fn start_rose(spooler: HostProcess) {
-  enter(spooler, "add rose")
-  thread(spooler, left, "red")
-}
-
-fn finish_rose(spooler: HostProcess) {
-  wait(1m)
-  expect sewn(1) == 5 and last_line(spooler).ends_with("thread left green")
-  thread(spooler, left, "green")
-  wait(5s)
-  expect sewn(1) == 7 and last_line(spooler) == "left: job 1 (rose) is finished"
 }
 
 test "while one machine waits for its thread, the other works through the queue" {
@@ -311,64 +298,6 @@ test "a job whose copy of the design is damaged is held" {
     enter(spooler, "retry 1")
     thread(spooler, left, "red")
     finish_rose(spooler)
-  })
-}
-
-test "a job that's canceled gets no further batch" {
-  in_workshop(() => {
-    spooler = start_spooler()
-    start_rose(spooler)
-    enter(spooler, "cancel 1\nadd rose")
-    wait(1m)
-    expect sewn(1) == 3
-      and last_line(spooler).starts_with("left: job 2 (rose) is waiting at stitch 0")
-  })
-}
-
-test "a job that's canceled while an acknowledgement is being saved gets no further batch" {
-  in_workshop(() => {
-    spooler = start_spooler()
-    start_rose(spooler)
-    scenarios.set_disk_fault(:slow(1s))
-    wait(3s)
-    enter(spooler, "cancel 1")
-    wait(1m)
-    expect sewn(1) == 3 and last_line(spooler) == "job 1 is canceled"
-  })
-}
-
-test "a cancel that's refused doesn't stop the job that later gets that number" {
-  in_workshop(() => {
-    spooler = start_spooler()
-    enter(spooler, "cancel 1")
-    start_rose(spooler)
-    finish_rose(spooler)
-  })
-}
-
-type Tenths = Int where 0 <= it <= 120
-type DiskTenths = Int where 1 <= it <= 10
-
-test "whenever a job is canceled, no batch follows, and the other machine's job goes on" (
-  delay: Tenths,
-  disk_delay: DiskTenths,
-  is_left: Bool,
-) {
-  in_workshop(() => {
-    spooler = start_spooler(machines: 2, batch: 1)
-    enter(spooler, "add rose\nadd rose")
-    (canceled, other) = if is_left { (left, right) } else { (right, left) }
-    job = Floor.machine(canceled).job else panic("each machine has a job")
-    for index in [left, right] { thread(spooler, index, "red") }
-    scenarios.set_disk_fault(:slow(100ms * disk_delay))
-    wait(100ms * delay)
-
-    // A batch that's already on its way takes a moment to arrive.
-    deadline = Clock.now() + 20ms
-    enter(spooler, "cancel {job}")
-    wait(2m)
-    expect Floor.machine(canceled).requests.all(((line, at)) => at <= deadline or line == "status")
-    expect Floor.machine(other).sewn == 5 and spooler.stdout().contains("job {job} is canceled")
   })
 }
 

@@ -1,6 +1,7 @@
 // Quits while the machines in workshop.tests are sewing.
 import unix
 import server/scenarios { HostProcess, read_file, set_disk_fault, wait }
+import ./operator { start_rose }
 import ./workshop {
   Floor, Mishap, Workshop, change_machine, enter, in_workshop, last_line, left, right, sewn,
   start_spooler, thread,
@@ -13,8 +14,7 @@ const waiting = "left: waiting for it to finish its batch\n"
 // Leaves the left machine at the start of its second batch, which is stitches 3 to 5.
 fn start_second_batch(mishap: Mishap? = none, ignores: Text? = none) -> HostProcess {
   spooler = start_spooler(timeout: 30s)
-  enter(spooler, "add rose")
-  thread(spooler, left, "red")
+  start_rose(spooler)
   change_machine(left, machine => (machine.mishap, machine.ignores) = (mishap, ignores))
   wait(3s)
   spooler
@@ -54,8 +54,7 @@ test "a batch that's out at a quit counts, even if its machine is then switched 
 test "the answer that a quit waits for leaves no further batch outstanding" {
   in_workshop(() => {
     first = start_spooler()
-    enter(first, "add rose")
-    thread(first, left, "red")
+    start_rose(first)
     expect quit_within(first, 3s) == waiting and is_saved_as_sewing(3, 3)
 
     change_machine(left, machine => machine.sewn = 5)

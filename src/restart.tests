@@ -3,6 +3,7 @@
 import server/scenarios {
   HostProcess, kill, power_loss, read_file, set_disk_fault, wait, write_file,
 }
+import ./operator { start_rose }
 import ./workshop {
   Floor, Workshop, change_machine, enter, in_workshop, last_line, left, names, rose_colors, sewn,
   start_spooler, thread,
@@ -89,8 +90,7 @@ test "a shutdown while a design is being read sends no batch, and doesn't hold t
 test "a shutdown while an acknowledgement is being saved keeps it, and sends no more" {
   in_workshop(() => {
     first = start_spooler()
-    enter(first, "add rose")
-    thread(first, left, "red")
+    start_rose(first)
     set_disk_fault(:slow(1s))
     wait(3s)
     how: Stop = each(:quit, :sigterm)
@@ -156,8 +156,7 @@ test "a job that an earlier spooler added with a hidden thread change is held" {
 test "if progress can't be saved, nothing more is sent" {
   in_workshop(() => {
     first = start_spooler()
-    enter(first, "add rose")
-    thread(first, left, "red")
+    start_rose(first)
     set_disk_fault(:full)
     expect first.wait_for_exit(1m) == 1 and first.stderr().contains("jobs.json")
     wait(1m)

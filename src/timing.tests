@@ -1,5 +1,6 @@
 // Holds the spooler to the times and counts that README.md and NOTES.md give.
 import server/scenarios { HostProcess, wait, write_file }
+import ./operator { start_rose }
 import ./workshop {
   Floor, Mishap, Workshop, change_machine, drop_connection, enter, in_workshop, last_line, left,
   right, sewn, start_spooler, thread,
@@ -63,8 +64,7 @@ test "a machine that closes quiet connections waits at a thread change without a
   in_workshop(() => {
     change_machine(left, machine => machine.quiet_limit = 5s)
     spooler = start_spooler()
-    enter(spooler, "add rose")
-    thread(spooler, left, "red")
+    start_rose(spooler)
     wait(10m)
     expect retry_notices(spooler).is_empty() and last_line(spooler).ends_with("thread left green")
     thread(spooler, left, "green")

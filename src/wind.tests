@@ -1,5 +1,6 @@
 // Winds jobs on the machines in workshop.tests.
 import server/scenarios { HostProcess, kill, power_loss, set_disk_fault, wait, write_file }
+import ./operator { finish_rose_from, start_rose }
 import ./workshop {
   Floor, Mishap, Workshop, change_machine, enter, in_workshop, last_line, left, rose, sewn,
   start_spooler, thread,
@@ -10,8 +11,7 @@ with scenarios, Floor = Workshop.new()
 // Leaves job 1 on the left machine, waiting for green at stitch 5.
 fn sew_red() -> HostProcess {
   spooler = start_spooler(timeout: 5s)
-  enter(spooler, "add rose")
-  thread(spooler, left, "red")
+  start_rose(spooler)
   wait(6s)
   change_machine(left, machine => machine.requests = [])
   spooler
@@ -20,20 +20,6 @@ fn sew_red() -> HostProcess {
 // What the machine has been sent, with the digest left out.
 fn requests() -> List<Text> {
   Floor.machine(left).requests.map(((line, _)) => line.replace(" {workshop.digest_of(rose)}", ""))
-}
-
-// The job has to wait for red at this stitch, and for green again at stitch 5.
-fn finish_from(spooler: HostProcess, stitch: Int) {
-  wait(1m)
-  expect sewn(1) == stitch
-    and last_line(spooler)
-      == "left: job 1 (rose) is waiting at stitch {stitch} of 7. Thread red, and type: thread left red"
-  thread(spooler, left, "red")
-  wait(1m)
-  expect sewn(1) == 5 and last_line(spooler).ends_with("thread left green")
-  thread(spooler, left, "green")
-  wait(5s)
-  expect sewn(1) == 7 and last_line(spooler) == "left: job 1 (rose) is finished"
 }
 
 fn expect_hold(spooler: HostProcess, reason: Str) {
@@ -53,7 +39,7 @@ test "a wind follows a status at once, wherever the machine is in the design, or
     enter(spooler, "wind 1 2")
     expect requests() == ["status", "wind 1 2 2,0"]
     expect last_line(spooler) == "left: job 1 (rose) is being wound to stitch 2 of 7"
-    finish_from(spooler, 2)
+    finish_rose_from(spooler, 2)
   })
 }
 
@@ -73,7 +59,7 @@ test "a batch that's outstanding at a wind counts toward the furthest checkpoint
     expect last_line(second)
       .ends_with("at stitch 6 of 7. Thread green, and type: thread left green")
     enter(second, "wind 1 4")
-    finish_from(second, 4)
+    finish_rose_from(second, 4)
   })
 }
 
@@ -86,7 +72,7 @@ test "a wind whose answer is lost is sent again after the next status" {
     enter(spooler, "wind 1 2")
     wait(5s)
     expect requests() == ["status", "wind 1 2 2,0", "status", "wind 1 2 2,0"]
-    finish_from(spooler, 2)
+    finish_rose_from(spooler, 2)
   })
 }
 
@@ -97,7 +83,7 @@ test "a wind that's cut short by a kill or a power cut is sent again at the next
     spooler = start_spooler()
     wait(5s)
     expect requests() == ["status", "wind 1 2 2,0", "status", "wind 1 2 2,0"]
-    finish_from(spooler, 2)
+    finish_rose_from(spooler, 2)
   })
 }
 
@@ -106,7 +92,7 @@ test "a stitch that's named while the machine is moving replaces the old one" {
     spooler = sew_red()
     enter(spooler, "wind 1 2")
     enter(spooler, "wind 1 4")
-    finish_from(spooler, 4)
+    finish_rose_from(spooler, 4)
     expect not spooler.stdout().contains("waiting at stitch 2")
   })
 }
@@ -121,7 +107,7 @@ test "a pause while the machine is moving leaves the checkpoint where it was" {
     enter(spooler, "retry 1")
     expect_hold(spooler, "the machine is at stitch 2")
     enter(spooler, "wind 1 2")
-    finish_from(spooler, 2)
+    finish_rose_from(spooler, 2)
   })
 }
 
@@ -149,7 +135,7 @@ test "a machine that doesn't wind, or never answers, is held and isn't asked aga
     )
     expect requests().count(line => line != "status") == if is_silent { 8 } else { 1 }
     enter(spooler, "wind 1 2")
-    finish_from(spooler, 2)
+    finish_rose_from(spooler, 2)
   })
 }
 
@@ -217,6 +203,6 @@ test "a machine that was off until its job was held finishes its garment after a
     change_machine(left, machine => (machine.ignores, machine.job) = (none, none))
     wait(each(0s, 2m))
     enter(spooler, "wind 1 4")
-    finish_from(spooler, 4)
+    finish_rose_from(spooler, 4)
   })
 }
