@@ -1,6 +1,6 @@
 // These tests run the real main against the machines in workshop.tests.
 import server/scenarios { HostProcess, read_file, wait, write_file }
-import ./operator { finish_rose, start_rose }
+import ./operator { attend_and_wind, finish_rose, start_rose }
 import ./workshop {
   Floor, Mishap, Workshop, change_machine, sewn, enter, in_workshop, last_line, left, right, rose,
   start_spooler, thread, tulip,
@@ -175,6 +175,22 @@ test "after a repeated answer holds a job, one wind gets it going" {
     thread(spooler, left, "red")
     finish_rose(spooler)
     expect Floor.machine(left).connections == 2 and not spooler.stdout().contains("again")
+  })
+}
+
+test "whichever answer is repeated, it costs one hold at most, and every job is finished" {
+  in_workshop(() => {
+    number = each(1..=24)
+    change_machine(left, machine => machine.repeats_at = number)
+
+    // This operator doesn't look whether the hoop has stopped before they thread the machine.
+    change_machine(left, machine => machine.stitch_time = 100ms)
+    spooler = start_spooler()
+    enter(spooler, "add rose\nadd tulip")
+    enter(spooler, "wind 1 0")
+    attend_and_wind(spooler, 25)
+    expect sewn(1) == 7 and sewn(2) == 7 and spooler.stdout().count("is finished") == 2
+    expect spooler.stdout().count("HELD") <= 1 and not spooler.stdout().contains("trying again")
   })
 }
 

@@ -1,5 +1,7 @@
 // Reloads jobs on the machines in workshop.tests. The rose's file is corrected to be the tulip.
 import server/scenarios { HostProcess, kill, power_loss, set_disk_fault, wait, write_file }
+import ./operator { attend }
+import ./steps { Side, Step, has_printed_refusal, take_step }
 import ./workshop {
   Floor, Workshop, change_machine, digest_of, enter, in_workshop, last_line, left, right, rose,
   sewn, start_spooler, thread, tulip,
@@ -211,5 +213,62 @@ test "a job whose machine says that it sewed none of its first batch takes the c
     reload(spooler)
     enter(spooler, "retry 1")
     sew_corrected(spooler, left, 1)
+  })
+}
+
+test "whatever fails during a reload, each garment is sewn whole in one design" {
+  in_workshop(() => {
+    first = start_spooler(machines: 2)
+    enter(first, "add rose\nadd rose\nadd rose")
+    thread(first, left, "red")
+    write_file("designs/rose", tulip)
+    simulate(() => {
+      enter(first, "reload rose")
+      attend(first, 1)
+    })
+
+    kill()
+    second = start_spooler(machines: 2)
+    enter(second, "reload rose")
+    attend(second, 20)
+    expect [1, 2, 3].all(job => sewn(job) == 7)
+    expect Floor.digest_on("3") == digest_of(tulip)
+  })
+}
+
+type Correction = step(Step) | reload(is_tulip: Bool) | pause_and_reload(Side, is_tulip: Bool)
+type Corrections = List<Correction> where it.size <= 12
+
+test "reloads, drops and restarts in any order leave each garment in the design last printed" (
+  corrections: Corrections,
+) {
+  in_workshop(() => {
+    var spooler = start_spooler(machines: 2)
+    enter(spooler, "add rose\nadd rose\nadd rose")
+    var designs: List<Text> = List.filled(3, rose)
+    for correction in corrections {
+      (command, is_tulip) = match correction {
+        :step(step) => {
+          take_step(edit spooler, step, has_printed_refusal(spooler))
+          continue
+        }
+        :reload(is_tulip) => ("reload rose", is_tulip)
+        :pause_and_reload(side, is_tulip) =>
+          ("pause {side + 1}\nreload rose\nretry {side + 1}", is_tulip)
+      }
+
+      design = if is_tulip { tulip } else { rose }
+      write_file("designs/rose", design)
+      seen = spooler.stdout().size
+      enter(spooler, command)
+      for i in 0..3 {
+        if spooler.stdout()[seen..].contains("job {i + 1} (rose) now has") { designs[i] = design }
+      }
+    }
+
+    attend(spooler, 24)
+    for i, design in designs {
+      expect sewn(i + 1) == 7 and Floor.digest_on("{i + 1}") == digest_of(design)
+    }
   })
 }

@@ -1,6 +1,7 @@
 // Winds jobs on the machines in workshop.tests.
 import server/scenarios { HostProcess, kill, power_loss, set_disk_fault, wait, write_file }
-import ./operator { finish_rose_from, start_rose }
+import ./operator { attend, attend_and_wind, finish_rose_from, start_rose }
+import ./steps { Side, Step, has_printed_refusal, take_step }
 import ./workshop {
   Floor, Mishap, Workshop, change_machine, enter, in_workshop, last_line, left, rose, sewn,
   start_spooler, thread,
@@ -204,5 +205,64 @@ test "a machine that was off until its job was held finishes its garment after a
     wait(each(0s, 2m))
     enter(spooler, "wind 1 4")
     finish_rose_from(spooler, 4)
+  })
+}
+
+test "whatever fails while jobs are paused and wound, no stitch is skipped or in the wrong thread" {
+  in_workshop(() => {
+    first = start_spooler(machines: 2)
+    enter(first, "add rose\nadd tulip")
+    attend(first, 3)
+    simulate(() => {
+      enter(first, "pause 1\nwind 1 2\npause 2\nwind 2 0")
+      attend_and_wind(first, 2)
+    })
+
+    kill()
+    second = start_spooler(machines: 2)
+    attend_and_wind(second, 16)
+    enter(second, "status")
+    expect last_line(second) == "there are no jobs" and sewn(1) == 7 and sewn(2) == 7
+  })
+}
+
+type Stitch = Int where 0 <= it <= 7
+
+type Rescue =
+  | step(Step)
+  | pause(Side)
+  | wind(Side, Stitch)
+  | pause_and_wind(Side, Stitch)
+  | retry(Side)
+  | lose_place(Side)
+  | break_thread(Side)
+
+type Rescues = List<Rescue> where it.size <= 12
+
+test "pauses, winds, mishaps and restarts in any order leave every job finished with no gap" (
+  rescues: Rescues,
+) {
+  in_workshop(() => {
+    var spooler = start_spooler(machines: 2)
+    enter(spooler, "add tulip\nadd rose")
+    attend(spooler, 2)
+    for rescue in rescues {
+      match rescue {
+        :step(step) => take_step(edit spooler, step, has_printed_refusal(spooler))
+        :pause(side) => enter(spooler, "pause {side + 1}")
+        :wind(side, stitch) => enter(spooler, "wind {side + 1} {stitch}")
+        :pause_and_wind(side, stitch) =>
+          enter(spooler, "pause {side + 1}\nwind {side + 1} {stitch}")
+        :retry(side) => enter(spooler, "retry {side + 1}")
+        :lose_place(side) =>
+          change_machine(side, machine => if not machine.is_busy { machine.job = none })
+        :break_thread(side) =>
+          change_machine(side, machine => machine.mishap = :stops_after_one_stitch)
+      }
+    }
+
+    attend_and_wind(spooler, 30)
+    enter(spooler, "status")
+    expect last_line(spooler) == "there are no jobs" and sewn(1) == 7 and sewn(2) == 7
   })
 }
