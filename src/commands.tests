@@ -1,5 +1,5 @@
-// What `pause`, `wind` and `reload` print, with no machines, starting from state that earlier
-// spoolers saved.
+// What `pause`, `wind`, `retry` and `reload` print, with no machines, starting from state that
+// earlier spoolers saved. The tests of `add` are in main.tests.
 import server/scenarios { main_host, read_file, run_command, write_file }
 import ./main
 import ./saved_forms { ten_stitches }
@@ -486,37 +486,13 @@ test "a job whose first batch is outstanding keeps its design" {
   })
 }
 
-test "a design that has a carriage return inside a line isn't added" {
-  with_jobs([], 0, () => {
-    write_file("designs/leaf", "thread red\n0 0\n# leaf\rthread blue\n1 1\nend\n")
-    write_file("designs/mac", "# rose\rthread red\r0 0\rend\r")
-    write_file("designs/split", "thread red\r\n0\r0\r\nend\r\n")
-    write_file("designs/early", "0 0\n# leaf\r1 1\nend\n")
-    expect output_of("add leaf\nadd mac\nadd split\nadd early\nstatus\n", 3) == """
-      there are no jobs
-      can't add leaf: line 3: there's a carriage return inside it
-      can't add mac: line 1: there's a carriage return inside it
-      can't add split: line 2: there's a carriage return inside it
-      can't add early: line 1: a `thread` line has to come before the first stitch
-      there are no jobs
-
-      """
-  })
-}
-
-test "a reload refuses a carriage return inside a line, and those at a line's ends are allowed" {
+test "a reload refuses a carriage return inside a line" {
   with_jobs([], 1, () => {
     write_file("designs/rose", "thread red\n0 0\n1 0\n# petal\r2 0\nend\n")
-    write_file("designs/twice", "# dot\r\r\nthread red\r\r\n0 0\r \r\n\r\r\nend\r\r\n")
-    write_file("designs/swapped", "thread red\n\r# two dots\n\r0 0\n\r1 1\n\rend\n\r")
-    expect output_of("reload rose\nadd twice\nadd swapped\nstatus\n", 3) == """
+    expect output_of("reload rose\nstatus\n", 3) == """
       job 1 (rose) is queued, with 10 stitches
       can't reload rose: line 4: there's a carriage return inside it
-      job 2 (twice) is queued, with 1 stitch
-      job 3 (swapped) is queued, with 2 stitches
       job 1 (rose) is queued, with 10 stitches
-      job 2 (twice) is queued, with 1 stitch
-      job 3 (swapped) is queued, with 2 stitches
 
       """
   })

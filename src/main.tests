@@ -139,6 +139,32 @@ test "a byte-order mark anywhere else is a mistake" with scenarios {
   })
 }
 
+test "a design that has a carriage return inside a line isn't added" with scenarios {
+  with_designs(() => {
+    write_file("designs/leaf", "thread red\n0 0\n# leaf\rthread blue\n1 1\nend\n")
+    write_file("designs/mac", "# rose\rthread red\r0 0\rend\r")
+    write_file("designs/split", "thread red\r\n0\r0\r\nend\r\n")
+    write_file("designs/early", "0 0\n# leaf\r1 1\nend\n")
+    expect answer_to("add leaf\nadd mac\nadd split\nadd early\nstatus\n", exit_code: 3) == """
+      can't add leaf: line 3: there's a carriage return inside it
+      can't add mac: line 1: there's a carriage return inside it
+      can't add split: line 2: there's a carriage return inside it
+      can't add early: line 1: a `thread` line has to come before the first stitch
+      there are no jobs
+
+      """
+  })
+}
+
+test "carriage returns at a line's ends are allowed" with scenarios {
+  with_designs(() => {
+    write_file("designs/twice", "# dot\r\r\nthread red\r\r\n0 0\r \r\n\r\r\nend\r\r\n")
+    write_file("designs/swapped", "thread red\n\r# two dots\n\r0 0\n\r1 1\n\rend\n\r")
+    queued = "job 1 (twice) is queued, with 1 stitch\njob 2 (swapped) is queued, with 2 stitches\n"
+    expect answer_to("add twice\nadd swapped\nstatus\n") == queued + queued
+  })
+}
+
 test "whatever fails, a job is added whole or not at all" with scenarios {
   // The read has a command line of its own, so that it isn't taken for the add and given its input.
   show = "{spooler} --batch 1"
