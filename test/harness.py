@@ -4,8 +4,11 @@ import json
 import os
 import pathlib
 import signal
+import socket
+import struct
 import subprocess
 import sys
+import time
 
 HOST = "127.0.0.1"
 PORTS = {"left": int(os.environ["PORT"]), "right": int(os.environ["PORT"]) + 1}
@@ -26,6 +29,14 @@ def workshop(time_limit, machines=("left",)):
     finally:
         for child in children:
             child.stop()
+
+
+def skip_unless_reads_show():
+    """A script that uses `Spooler.until_parsing` calls this first."""
+    if not os.path.exists("/proc/self/io"):
+        reason = "it needs /proc to tell when a design is read"
+        pathlib.Path(os.environ["SKIP_FILE"]).write_text(reason)
+        sys.exit()
 
 
 def write_design(name, lines):
@@ -58,6 +69,45 @@ class DemoMachine(Child):
         return [line.split()[1] for line in self.log.read_text().splitlines()]
 
 
+class ScriptedMachine:
+    """The left machine, for a script that reads each request and chooses its answer."""
+
+    def __init__(self):
+        self.listener = socket.create_server((HOST, PORTS["left"]))
+
+    def accept(self):
+        self.connection, _ = self.listener.accept()
+        self.requests = self.connection.makefile("r")
+
+    def hang_up(self, by_reset):
+        linger = struct.pack("ii", by_reset, 0)
+        self.connection.setsockopt(socket.SOL_SOCKET, socket.SO_LINGER, linger)
+        self.requests.close()
+        self.connection.close()
+
+    def answer(self, report):
+        self.connection.sendall(report.encode())
+
+    def expect(self, request):
+        line = self.requests.readline()
+        assert line == request, f"expected {request!r}, but got {line[:100]!r}"
+
+    def next_work(self, report):
+        """Answers each `status` with this report, and returns the first other request."""
+        while (request := self.requests.readline()) == "status\n":
+            self.answer(report)
+        return request
+
+    def take_job(self):
+        """Accepts a connection, and loads the job that it's given."""
+        self.accept()
+        self.job = self.next_work("left idle\n").removeprefix("load ").strip()
+        self.answer(self.at(0))
+
+    def at(self, stitch):
+        return f"left at {self.job} {stitch}\n"
+
+
 class Spooler(Child):
     def __init__(self, batch=None, state="state"):
         options = f"--designs designs --state {state} --machines machines.json".split()
@@ -81,3 +131,24 @@ class Spooler(Child):
     def carry_out(self, command, until):
         self.enter(command)
         self.read_until(until)
+
+    def bytes_read(self):
+        return int(pathlib.Path(f"/proc/{self.pid}/io").read_text().split()[1])
+
+    @contextlib.contextmanager
+    def until_parsing(self, design):
+        """The block makes the spooler read this design or its copy. Once it has, it's parsing."""
+        goal = self.bytes_read() + os.path.getsize(f"designs/{design}")
+        yield
+        while self.bytes_read() < goal:
+            time.sleep(0.001)
+        time.sleep(0.02)
+
+
+def start_job(spooler, machine, design):
+    """Adds a design and confirms its red thread. The first batch follows the next answer."""
+    spooler.enter(f"add {design}")
+    machine.take_job()
+    spooler.read_until("Hoop the garment")
+    spooler.enter("thread left red")
+    machine.expect("status\n")

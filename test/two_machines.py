@@ -1,6 +1,6 @@
 #!/usr/bin/env python3
 """Sews two designs of a million stitches on the demo's machines, over real sockets. The spooler is
-stopped by SIGTERM and then by SIGKILL as they sew, and each machine has to get every stitch once."""
+stopped by SIGTERM and then by SIGKILL as they sew. Each machine has to get every stitch once."""
 import re
 import signal
 import sys
