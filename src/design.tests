@@ -54,6 +54,7 @@ test mistake_in {
   "thread r\u{1b}d\n0 0\nend"         => (1, :unknown_line)
   "thread red\n0 0\nend\n1 1"         => (4, :after_end)
   [0xff]                              => (1, :not_text)
+  ['#', ' ', 0xe9]                    => (1, :not_text)
   ['#', '\r', 0xff]                   => (1, :not_text)
   "\r# a \r \r # b\r"                 => (1, :carriage_return)
   "thread red\n0 0\nend\n1\r1"        => (4, :carriage_return)

@@ -166,6 +166,26 @@ test "no wind is sent to another machine, over another job or design, or from a 
   })
 }
 
+test "a job that's held for another job or design is wound once its machine is idle" {
+  in_workshop(() => {
+    spooler = sew_red()
+    is_other_job = each(false, true)
+    change_machine(left, machine => if is_other_job {
+      machine.job = "2"
+    } else {
+      machine.digest += "0"
+    })
+
+    wait(1m)
+    expect_hold(spooler, "the machine has another job or design loaded")
+
+    change_machine(left, machine => machine.job = none)
+    workshop.drop_connection(left)
+    enter(spooler, "wind 1 4")
+    finish_rose_from(spooler, 4)
+  })
+}
+
 test "a wind whose design is still being read isn't sent once it's dropped or replaced" {
   in_workshop(() => {
     enter(sew_red(), "quit")
