@@ -20,7 +20,7 @@
 
 ### Jobs
 - A job stays on its machine even if that machine is down or taken off the list. To sew it elsewhere, cancel it and add it again.
-- A new job replaces whatever its machine had loaded. But if the machine has another job of the same number, from an earlier state folder, the new one is held, and has to be canceled and added again.
+- A new job replaces whatever its machine had loaded. But if the machine has another job of the same number, from an earlier state folder, the new one is held. Unless the machine becomes idle, that job has to be canceled and added again.
 - A job only starts if its machine acknowledges its design outside a hold.
 - A batch is outstanding once it's saved, even if a pause or a shutdown then keeps it from going out.
 - The prompt only says "Hoop the garment" while the job's furthest checkpoint is 0.
