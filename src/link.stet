@@ -99,7 +99,7 @@ spec fn is_last_report_saved() -> Bool {
       or (last Saved.get returned was and was == now))
 }
 
-// Sends requests on one connection until it has to be given up.
+// Sends requests on one connection, and returns why it was given up, or fails with `Dropped`.
 fn Link.connect_and_feed(edit self) -> Ending {
   claim before net.connect(host, port) {
     host == (old @machine).host and port == (old @machine).port
