@@ -118,6 +118,11 @@ fn Link.connect_and_feed(edit self) -> Ending {
       and after Shop.hear returned _ { Link.ask returned _ }
   }
 
+  // Whether the operator has quit is asked afresh after each answer.
+  claim before Shop.hear(_, _, _, _, _, _) {
+    after Link.ask returned _ { Shift.has_quit returned _ }
+  }
+
   // Anything but `status` is what the shop last returned, and is only sent once.
   claim before Link.line_for(_, request) {
     request is :status
